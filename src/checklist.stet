@@ -1,0 +1,92 @@
+// Turns a rule into a checklist, which has no negated groups for a student to untangle.
+import ./rules { Condition, Rule, admits, holds }
+
+pub type Item = check(Condition) | all(List<Item>) | any(List<Item>)
+
+// This is what it means for an applicant to tick an item.
+pub spec fn meets(item: Item, applicant: [Int]) -> Bool {
+  match item {
+    :check(condition) => holds(condition, applicant)
+    :all(parts) => every part in parts { meets(part, applicant) }
+    :any(parts) => any part in parts { meets(part, applicant) }
+  }
+}
+
+pub fn of(rule: Rule) -> Item {
+  // The checklist admits exactly the same applicants as the rule.
+  claim every applicant: List<Int> { meets(result, applicant) == admits(rule, applicant) }
+
+  translate(rule, is_negated: false)
+}
+
+// Moves each `not` inward by De Morgan's laws, until it turns a single condition around.
+fn translate(rule: Rule, is_negated: Bool) -> Item {
+  claim every applicant: List<Int> {
+    meets(result, applicant) == (admits(rule, applicant) != is_negated)
+  }
+
+  match rule {
+    :condition(condition) if is_negated =>
+      :check(Condition { ..condition, test: condition.test.opposite() })
+    :condition(condition) => :check(condition)
+    :negated(inner) => translate(inner, not is_negated)
+    :all(parts) => {
+      items = translate_each(parts, is_negated)
+      if is_negated { any_of(items) } else { all_of(items) }
+    }
+    :any(parts) => {
+      items = translate_each(parts, is_negated)
+      if is_negated { all_of(items) } else { any_of(items) }
+    }
+  }
+}
+
+fn translate_each(parts: [Rule], is_negated: Bool) -> List<Item> {
+  claim result.size == parts.size
+  claim every applicant: List<Int> {
+    every at in 0..parts.size {
+      meets(result[at], applicant) == (admits(parts[at], applicant) != is_negated)
+    }
+  }
+
+  parts.map(part => translate(part, is_negated))
+}
+
+// Makes a group with no needless nesting: a group of the same kind inside it is merged into it, and
+// a group of one item is just that item.
+pub fn all_of(items: [Item]) -> Item {
+  claim every applicant: List<Int> {
+    meets(result, applicant) == every item in items { meets(item, applicant) }
+  }
+
+  var parts = List<Item>()
+  for at, item in items {
+    invariant every applicant: List<Int> {
+      (every part in parts { meets(part, applicant) })
+        == (every done in items[..at] { meets(done, applicant) })
+    }
+
+    if item is :all(inner) { parts.extend(inner) } else { parts.push(item) }
+  }
+
+  if parts is [only] { only } else { :all(parts) }
+}
+
+// Makes a group of alternatives with no needless nesting, as `all_of` does.
+pub fn any_of(items: [Item]) -> Item {
+  claim every applicant: List<Int> {
+    meets(result, applicant) == any item in items { meets(item, applicant) }
+  }
+
+  var parts = List<Item>()
+  for at, item in items {
+    invariant every applicant: List<Int> {
+      (any part in parts { meets(part, applicant) })
+        == (any done in items[..at] { meets(done, applicant) })
+    }
+
+    if item is :any(inner) { parts.extend(inner) } else { parts.push(item) }
+  }
+
+  if parts is [only] { only } else { :any(parts) }
+}
