@@ -1,0 +1,45 @@
+// Reads a number, and finds its point on a fact's scale. See `rules.Point`.
+import ./rules { Number, Point }
+
+pub table Problem | message: Str {
+  malformed       | "isn't a number; write one like 18, -2, 3.5 or 40,000"
+  too_large       | "has more than 12 digits before the decimal point"
+  too_precise     | "has more than 6 digits after the decimal point"
+  not_whole       | "isn't a whole number, as this fact requires"
+}
+
+const max_whole_digits = 12
+const max_places = 6
+
+pub fn read(written: Str, is_whole: Bool) -> Number {
+  (before, after) = written.trim_prefix("-").cut('.')
+  digits = before.replace(",", "")
+  places = after else "0"
+  if not (is_digits(digits) and is_digits(places) and has_regular_commas(before)) {
+    fail Problem.malformed
+  }
+
+  if digits.size > max_whole_digits { fail Problem.too_large }
+  if places.size > max_places { fail Problem.too_precise }
+
+  whole = value_of(digits)
+  millionths = value_of(places.pad_end(max_places, '0'))
+  if is_whole and millionths != 0 { fail Problem.not_whole }
+
+  distance = if is_whole { whole } else { 2 * (whole * 1_000_000 + millionths) }
+  Number { point: Point(if written.starts_with("-") { -distance } else { distance }), written }
+}
+
+fn is_digits(text: Str) -> Bool {
+  not text.is_empty() and text.bytes.all(byte => byte.is_digit())
+}
+
+// Commas may only mark thousands, so that 3,5 and 0,500 aren't taken for 35 and 500.
+fn has_regular_commas(whole: Str) -> Bool {
+  (first, some(rest)) = whole.cut(',') else return true
+  1 <= first.size <= 3
+    and not first.starts_with("0")
+    and rest.split(',').all(group => group.size == 3)
+}
+
+fn value_of(digits: Str) -> Int { digits.to_int() else panic("these are at most 12 digits") }

@@ -1,0 +1,29 @@
+fn point(written: Str) -> Int { read(written, is_whole: false).point }
+
+test "a whole number is its own point" {
+  expect read("-40,000", is_whole: true) == Number { point: -40_000, written: "-40,000" }
+  expect read("18.0", is_whole: true).point == 18
+  expect read("17.5", is_whole: true) fails :not_whole
+}
+
+test "spelling doesn't change a number" {
+  expect point("3.5") == point("03.500") and point("1,000") == point("1000") and point("-0") == 0
+}
+
+test "there's room between any two numbers, and beyond them all" {
+  rising = [
+    "-999,999,999,999.999999", "-1.5", "-1", "-0.000001", "0", "0.000001", "0.09", "0.1",
+    "0.999999", "1", "999,999,999,999.999999",
+  ]
+  points = [-rules.scale_end - 1] + rising.map(written => point(written)) + [rules.scale_end + 1]
+  for at in 1..points.size { expect points[at] - points[at - 1] >= 2 }
+}
+
+test "anything else is refused" {
+  expect point(each("-", "--1", "1.", "-.5", "3.5.1", "40k", "1e3", "1_000")) fails :malformed
+  expect point(
+    each("3,5", "0,500", "1,0000", "1000,000", "1,", "-,100", "1.000,5")
+  ) fails :malformed
+  expect point("1,000,000,000,000") fails :too_large
+  expect point("0.0000001") fails :too_precise
+}
