@@ -19,6 +19,8 @@ pub fn Token.description(self) -> Text {
   }
 }
 
+pub fn Token.mistake(self, message: Str) -> Mistake { Mistake { place: @place, message } }
+
 // Returns a file's text, without the byte-order mark that some editors add.
 pub fn decode(file: [u8]) -> Text {
   bytes = file.strip_prefix("\u{feff}") else file
