@@ -1,14 +1,125 @@
 // Parses a whole rule file, or fails at a mistake. README.md describes the format.
-import ./declarations { Declarations }
+import ./declarations { Declarations, Distinct, is_keyword }
 import ./reader { Reader }
-import ./rules { RuleFile }
+import ./rules { Award, Comparison, Condition, Fact, Rule, RuleFile, Test }
+import ./tokens { Mistake }
+
+// Everything that walks a rule is recursive, so deeper nesting is refused here, with its place.
+const max_nesting = 200
 
 pub fn parse(text: Str) -> RuleFile {
-  var input = Reader(text), declared = Declarations()
+  var input = Reader(text), declared = Declarations(), titles = Distinct(), awards = List<Award>()
   while not input.is_at_end() {
-    input.demand("fact")
-    declared.parse_fact(edit input)
+    place = input.place()
+    if input.eat("fact") {
+      declared.parse_fact(edit input)
+    } else if input.eat("award") {
+      title = titles.read(edit input, "the award's title")
+      awards.push(Award { title, place, rule: parse_group(edit input, declared, "\{", "}", 0) })
+    } else {
+      fail input.expected("`fact` or `award`")
+    }
   }
 
-  RuleFile { facts: declared.facts, awards: [] }
+  if awards.is_empty() { fail input.expected("an `award`") }
+
+  RuleFile { facts: declared.facts, awards }
+}
+
+// Parses terms between brackets, which are joined either all by `and` or all by `or`. A mix would
+// need a rule of precedence, and staff who guessed it wrongly would admit the wrong applicants.
+fn parse_group(
+  edit input: Reader,
+  declared: Declarations,
+  open: Str,
+  close: Str,
+  depth: Int,
+) -> Rule {
+  opened = input.place()
+  input.demand(open)
+  var terms: List<Rule> = [parse_term(edit input, declared, depth)]
+  is_any = input.sees("or")
+  while input.eat(if is_any { "or" } else { "and" }) {
+    terms.push(parse_term(edit input, declared, depth))
+  }
+
+  if input.sees("and") or input.sees("or") {
+    fail input.peek()
+      .mistake("`and` and `or` are mixed here; add parentheses to show which goes first")
+  }
+
+  if not input.eat(close) {
+    fail input.expected("`and`, `or`, or a `{close}` to close the `{open}` on line {opened.line}")
+  }
+
+  if terms.size == 1 { terms.remove(0) } else if is_any { :any(terms) } else { :all(terms) }
+}
+
+fn parse_term(edit input: Reader, declared: Declarations, depth: Int) -> Rule {
+  if depth > max_nesting {
+    fail input.peek().mistake("this is inside more than {max_nesting} levels of `(` and `not`")
+  }
+
+  if input.eat("not") { return :negated(parse_term(edit input, declared, depth + 1)) }
+  if input.sees("(") {
+    return parse_group(edit input, declared, "(", ")", depth + 1)
+  }
+
+  if is_keyword(input.peek()) { fail input.expected("a condition") }
+
+  name = input.token(:word, "a condition")
+  fact = declared.find(name)
+  :condition(Condition {
+    fact,
+    test: parse_test(edit input, declared.facts[fact]),
+    place: name.place,
+  })
+}
+
+// Parses what follows a fact's name in a condition.
+fn parse_test(edit input: Reader, fact: Fact) -> Test {
+  match fact.kind {
+    :number(number) => {
+      comparison = next_comparison(input)
+        else fail input.expected("`<`, `<=`, `=`, `!=`, `>=` or `>` after the number `{fact.name}`")
+      input.demand(comparison.symbol)
+      :compare(comparison, input.number(number.is_whole))
+    }
+    :choice(choice) => parse_choice_test(edit input, fact.name, choice.choices)
+    :yes_no(_) => {
+      if next_comparison(input) is not none {
+        fail input.peek()
+          .mistake("`{fact.name}` is yes or no, so write `{fact.name}` or `not {fact.name}`")
+      }
+
+      :yes
+    }
+  }
+}
+
+fn next_comparison(input: Reader) -> Comparison? {
+  Comparison.all.first_where(comparison => input.sees(comparison.symbol))
+}
+
+fn parse_choice_test(edit input: Reader, name: Str, choices: [Text]) -> Test {
+  if input.eat("=") { return :one_of([parse_choice(edit input, name, choices)]) }
+  if input.eat("!=") { return :none_of([parse_choice(edit input, name, choices)]) }
+  if not (input.sees("in") or input.sees("not")) {
+    fail input.expected("`=`, `!=`, `in` or `not in` after the choice `{name}`")
+  }
+
+  is_negated = input.eat("not")
+  input.demand("in")
+  input.demand("(")
+  var listed: List<Int> = [parse_choice(edit input, name, choices)]
+  while input.eat(",") { listed.push_unique(parse_choice(edit input, name, choices)) }
+  if not input.eat(")") { fail input.expected("`,` or `)`") }
+
+  if is_negated { :none_of(listed) } else { :one_of(listed) }
+}
+
+fn parse_choice(edit input: Reader, name: Str, choices: [Text]) -> Int {
+  token = input.token(:quoted, "a choice in double quotes")
+  choices.find(token.text)
+    else fail token.mistake("{token.description()} isn't among the choices declared for `{name}`")
 }

@@ -1,0 +1,86 @@
+const declared_facts = """
+  fact age "Your age": whole number
+  fact field "Your field": one of "Art", "Law", other
+  fact veteran: yes "You served", no "You didn't serve"
+  """
+
+// The rule is on line 5.
+fn file_with(rule: Str) -> Text { "{declared_facts}\naward \"A\" \{\n{rule}\n}" }
+
+fn outline(rule: Rule) -> Text {
+  match rule {
+    :condition(condition) => match condition.test {
+      :compare(comparison, number) => "{comparison.name} {number.point}"
+      else => "{condition.test}"
+    }
+    :all(parts) => "all({parts.map(outline).join(", ")})"
+    :any(parts) => "any({parts.map(outline).join(", ")})"
+    :negated(inner) => "not({outline(inner)})"
+  }
+}
+
+fn parsed(rule: Str) -> Text { outline(parse(file_with(rule)).awards[0].rule) }
+
+fn mistake_in_file(text: Str) -> Text {
+  _ = parse(text) catch e { return "{e.place.line}:{e.place.column}: {e.message}" }
+  "no mistake"
+}
+
+fn mistake_in(rule: Str) -> Text { mistake_in_file(file_with(rule)) }
+
+test "each comparison is read" {
+  expect parsed("age < 1 or age <= 2 or age = 3 or age != 4 or age >= 5 or age > -6")
+    == "any(less 1, at_most 2, equal 3, unequal 4, at_least 5, more -6)"
+  expect parsed(`field = "Law" and field != "Art"`) == "all(one_of([1]), none_of([0]))"
+  expect parsed(`field in ("Law", "Art", "Law") and field not in ("Law")`)
+    == "all(one_of([1, 0]), none_of([1]))"
+}
+
+test "`not` applies to the next condition or group" {
+  expect parsed("not age < 1 and veteran") == "all(not(less 1), yes)"
+  expect parsed("not (age < 1 and (not not veteran or ((age > 2))))")
+    == "not(all(less 1, any(not(not(yes)), more 2)))"
+}
+
+test "a mistake in a condition has its place" {
+  expect mistake_in("agee > 1") == "5:1: no fact named `agee` is declared above this"
+  expect mistake_in("age 18")
+    == "5:5: expected `<`, `<=`, `=`, `!=`, `>=` or `>` after the number `age`, but found `18`"
+  expect mistake_in("age > age") == "5:7: expected a number, but found `age`"
+  expect mistake_in(`field < "Art"`)
+    == "5:7: expected `=`, `!=`, `in` or `not in` after the choice `field`, but found `<`"
+  expect mistake_in(`field = "law"`) == "5:9: \"law\" isn't among the choices declared for `field`"
+  expect mistake_in("field in ()") == "5:11: expected a choice in double quotes, but found `)`"
+  expect mistake_in("veteran = yes")
+    == "5:9: `veteran` is yes or no, so write `veteran` or `not veteran`"
+}
+
+test "a mistake in a group has its place" {
+  expect mistake_in("") == "6:1: expected a condition, but found `}`"
+  expect mistake_in("veteran and or veteran") == "5:13: expected a condition, but found `or`"
+  expect mistake_in("(veteran")
+    == "6:1: expected `and`, `or`, or a `)` to close the `(` on line 5, but found `}`"
+  expect mistake_in("veteran\nage > 1")
+    == "6:1: expected `and`, `or`, or a `}` to close the `\{` on line 4, but found `age`"
+  expect mistake_in(each("veteran and veteran or veteran", "veteran or  veteran and veteran"))
+    == "5:21: `and` and `or` are mixed here; add parentheses to show which goes first"
+}
+
+test "a file needs an award, and each award needs a title of its own" {
+  expect mistake_in_file("") == "1:1: expected an `award`, but found the end of the file"
+  expect mistake_in("veteran } and") == "5:11: expected `fact` or `award`, but found `and`"
+  expect mistake_in(`veteran } award "A" { veteran`) == `5:17: "A" is already used on line 4`
+}
+
+test "a file that's cut off inside an award is never accepted" {
+  text = file_with(`age > 10 and (veteran or field = "Art") and age < 99`)
+  expect parse(text[..each(0..text.size)]) fails Mistake { .. }
+}
+
+test "nesting has a limit" {
+  expect mistake_in("(".repeat(200) + "veteran" + ")".repeat(200)) == "no mistake"
+  expect mistake_in("(".repeat(5000))
+    == "5:202: this is inside more than 200 levels of `(` and `not`"
+  expect mistake_in("not ".repeat(5000))
+    == "5:805: this is inside more than 200 levels of `(` and `not`"
+}
