@@ -1,47 +1,58 @@
-// program [FILE]
+// eligibility [FILE]
 //
-// Reads the named file, or standard input if there's none, passes the bytes to the rules module,
-// and writes the result to standard output.
+// Prints a checklist for each award in a rule file.
 import cli
 import io
-import system
+import printf
+import unicode
+import ./parser
+import ./tokens { Mistake }
+import ./wording
 
-// Reads a file, and writes the result.
+// Prints scholarship rules as checklists. Reads standard input if there's no FILE.
 data Options { file: cli.File? }
 
 Options is cli.Cli { file as "FILE" }
 
-// The ways that a run can fail. Each one holds the message for the user.
-type Failure = read_failed(Text) | write_failed(Text)
+const exit_malformed: u8 = 1
+const exit_unreadable: u8 = 2
+const exit_output_lost: u8 = 3
 
-// This keeps the whole input in memory. If it may be large, use the reader's `each_line` instead.
-fn read_input(file: cli.File?) -> List<u8> {
-  reader = if file is some(named) { io.reader(named.path()) } else { io.stdin() }
-  reader.read_all()
-}
+// A longer line isn't shown under an error, since it would wrap and the pointer would miss.
+const max_excerpt_chars = 200
 
-// If you add commands that change saved data, have them all save through one function, and check
-// your rules about that data there (`stet doc PROVE-MORE.change`).
-fn run(options: Options) {
-  input = read_input(options.file) catch e { fail Failure.read_failed("{e}") }
-  output = input
-  io.with_stdout(printer => printer(output)) catch e {
-    fail Failure.write_failed("the output is incomplete: {e.text()}")
-  }
-}
+// Gives the place in the form that editors know, then the line itself with a pointer under it.
+fn error_message(name: Str, source: [u8], mistake: Mistake) -> Text {
+  place = mistake.place
+  heading = "{name}:{place.line}:{place.column}: error: {mistake.message}"
+  text = source.utf8_lossy()
+  line = text.trim_prefix("\u{feff}").lines().get(place.line - 1) else return heading
+  if line.char_count() > max_excerpt_chars { return heading }
 
-// Prints the message on standard error, with any control characters escaped, and returns the code.
-fn report_error(exit_code: u8, message: Str) -> u8 {
-  io.report(exit_code, "program: {system.unquoted_line(message)}")
+  shown = printf.replace_control_chars(line.replace("\t", " "))
+  indent = shown.char_list()[..place.column - 1].sum(unicode.char_width)
+  "{heading}\n  {shown}\n  {" ".repeat(indent)}^"
 }
 
 fn main() -> u8 {
-  options = cli.read<Options>("program") catch e { return cli.report(e) }
-  run(options) catch failure {
-    return match failure {
-      :read_failed(message) => report_error(2, message)
-      :write_failed(message) => report_error(3, message)
-    }
+  options = cli.read<Options>("eligibility") catch e { return cli.report(e) }
+  name = if options.file is some(named) {
+    printf.replace_control_chars(named.text())
+  } else {
+    "<stdin>"
+  }
+
+  source = io.reader_or_stdin(options.file?.path()).read_all() catch e {
+    return io.report(exit_unreadable, "eligibility: {e}")
+  }
+
+  file = parser.parse(tokens.decode(source)) catch mistake {
+    io.print_error(error_message(name, source, mistake))
+    return exit_malformed
+  }
+
+  io.write_stdout(wording.checklists(file)) catch e {
+    return io.report(exit_output_lost, "eligibility: the output is incomplete: {e}")
   }
 
   0

@@ -1,78 +1,91 @@
-// These tests run the real main on a simulated machine. Add your spec's examples here.
-import tasks
-import server/scenarios { CommandResult, check_concurrent, run_command, start_command }
+// These tests run the real main on a simulated machine.
+import server/scenarios { CommandResult, run_command, start_command }
 
-// Runs a test's commands on a machine that starts with these files.
-fn with_tool(scene: fn()) {
-  scenarios.run(main, autostart: false, files: [("in", "a\nb\n")], scene)
-}
+const nursing: [u8] = embed "../examples/nursing.rules"
 
-// Commands that may run at the same time on the same files. List every command that writes, and one
-// that reads. The test pauses one command at each of its file operations in turn, and runs the
-// other meanwhile. If two runs never share a file, delete this table and its test.
-table Concurrent | arguments: Str {
-  read           | "in"
-}
+const nursing_checklist = """
+  Prairie Health Scholarship
+  ==========================
+  You are eligible if all of these are true:
+    [ ] Your age is at least 17
+    [ ] Your field of study is "Nursing" or "Biology"
+    [ ] At least one of these is true:
+        [ ] Your grade average is at least 3.5
+        [ ] All of these are true:
+            [ ] You are a veteran
+            [ ] Your grade average is at least 3.0
+    [ ] At least one of these is true:
+        [ ] Your family's yearly income in dollars is at most 60,000
+        [ ] Your age is at least 24
 
-test "two commands at once act as if one ran after the other" (
-  first: Concurrent,
-  second: Concurrent,
-) with scenarios {
-  // `busy` lists the messages with which a command refuses to run beside another on purpose.
-  with_tool(() => check_concurrent(first.arguments, second.arguments, busy: ["it's busy"]))
-}
+  """
 
-// A test like this one suits a command that writes files. It tries a kill, a power loss and a
-// failing disk at each of the command's file operations, and then runs the command again. `reads`
-// are commands that print the state. Without them, it compares the files.
-//
-//   test "whatever fails, the state is the old one or the new one" with scenarios {
-//     with_tool(() => check_all_or_nothing("append in c", reads: ["show c"]))
-//   }
-
-// The generated input uses only a few words, so that the same word often appears more than once.
-table Word | text: Str {
-  a        | "a"
-  b        | "b"
-  blank    | ""
-}
-
-// Replace this with a model of your spec: work out the answer in a slow and obvious way, and
-// compare the whole output.
-test "matches a simple model" (words: List<Word>, ends_with_newline: Bool) with scenarios {
-  var input = words.map(word => word.text).join("\n")
-  if ends_with_newline { input += "\n" }
-  expected = input  // Compute this from `words`, as the spec describes.
-  with_tool(() => {
-    expect run_command("", input: input) == CommandResult { stdout: expected }
+// Runs a test's commands on a machine whose file `in` has these contents.
+fn with_file(contents: [u8], scene: fn()) {
+  scenarios.run(main, autostart: false, () => {
+    scenarios.write_file("in", contents)
+    scene()
   })
 }
 
-// Changes one byte of a valid input, or truncates the input there. A loop that stops making
-// progress runs into the limits and fails this test.
-test "damaged input doesn't hang the program" (position: u16, new_byte: u8?) {
-  var input = copy "a\nb\n".bytes  // Use an input that has every part of your format in it.
-  index = Int(position) % input.size
-  if new_byte is some(byte) { input[index] = byte } else { input.truncate(index) }
-  _ = tasks.isolated(limits: tasks.Limits { cpu: :total(1s), memory: 1 << 28 }, () => input.size)
+test "the example is printed, from a file or from standard input" with scenarios {
+  with_file(nursing, () => {
+    expect run_command("in") == CommandResult { stdout: nursing_checklist }
+    expect run_command("", input: nursing.utf8_lossy())
+      == CommandResult { stdout: nursing_checklist }
+  })
 }
 
-// Write one line for each case. Keep long output in a file:
-// `const expected: [u8] = embed "../test/a.out"`.
-test "the spec's examples, and each exit code" with scenarios {
-  with_tool(() => {
-    expect run_command("in") == CommandResult { stdout: "a\nb\n" }
+test "a file saved on Windows gives the same checklist" with scenarios {
+  with_file(concat(["\u{feff}", nursing.replace("\n", "\r\n")]), () => {
+    expect run_command("in") == CommandResult { stdout: nursing_checklist }
+  })
+}
+
+test "a mistake in a later award is pointed at, and no checklist is printed" with scenarios {
+  with_file(concat([nursing, "award \"奖\" \{\tage >= }\n"]), () => {
+    stderr = """
+      in:14:20: error: expected a number, but found `}`
+        award "奖" \{ age >= }
+                            ^
+
+      """
+    expect run_command("in") == CommandResult { exit_code: 1, stderr }
+  })
+}
+
+// Changes one byte of the example, or cuts it off there.
+test "a damaged file gets a checklist or an error, and never both" (position: u16, new_byte: u8?)
+    with scenarios {
+  var damaged = copy nursing
+  at = Int(position) % damaged.size
+  if new_byte is some(byte) { damaged[at] = byte } else { damaged.truncate(at) }
+  with_file(damaged, () => {
+    run = run_command("in")
+    if run.stdout.is_empty() {
+      expect run.exit_code == 1
+        and run.stderr.starts_with("in:")
+        and run.stderr.contains(": error: ")
+    } else {
+      expect run.exit_code == 0 and not run.stderr.contains(": error: ")
+    }
+  })
+}
+
+test "an empty file, a missing file and --help" with scenarios {
+  with_file("", () => {
+    stderr = "in:1:1: error: expected an `award`, but found the end of the file\n"
+    expect run_command("in") == CommandResult { exit_code: 1, stderr }
     expect run_command("x")
-      == CommandResult { exit_code: 2, stderr: "program: \"x\": no such file or folder\n" }
+      == CommandResult { exit_code: 2, stderr: "eligibility: \"x\": no such file or folder\n" }
     expect run_command("--help").stdout.contains("usage")
   })
 }
 
-// To choose another code, print with `io.write_stdout`.
-test "a reader that goes away ends the tool with 141" with scenarios {
-  with_tool(() => {
+test "a reader that goes away ends the tool with 3" with scenarios {
+  with_file(nursing, () => {
     process = start_command("in")
     process.close_output()
-    expect process.wait_for_exit(1m) == 141
+    expect process.wait_for_exit(1m) == 3
   })
 }
