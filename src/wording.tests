@@ -1,3 +1,4 @@
+import ./model
 import ./parser
 
 const declared_facts = """
@@ -51,4 +52,11 @@ test "each award has a title, and its groups are indented" {
               [ ] Your field is not "Art"
 
     """
+}
+
+test "the printed words admit the same people as the file's text" (seed: u64) {
+  formula = model.formula(seed)
+  checklist_text = checklists(parser.parse(formula.file()))
+  as_read = model.read_back(checklist_text.lines()[2..])
+  for person in model.everyone() { expect as_read.admits(person) == formula.admits(person) }
 }
