@@ -1,0 +1,228 @@
+// Looks for an applicant who meets an item, or shows that there's none.
+//
+// The search keeps a stack of goals, which starts as the item alone, and one candidate applicant.
+// It takes the latest goal that the candidate misses. If that's a condition, it changes the
+// candidate's answer. If it's a group, it adds a part of it as a goal, and for alternatives it
+// tries each in turn. A dead end says which goals are to blame, so the search can go straight back
+// to one of those, and doesn't retry every combination of choices that had nothing to do with it.
+import ./checklist { Item, meets }
+import ./rules { Fact, Test, is_possible, passes, scale_end }
+
+// `blocked` has positions in the stack of goals.
+type Outcome = found | blocked(Set<Int>)
+
+pub spec fn is_impossible(facts: [Fact], item: Item) -> Bool {
+  every applicant: List<Int> {
+    if is_possible(facts, applicant) { not meets(item, applicant) }
+  }
+}
+
+// No possible applicant meets all of the blamed goals.
+spec fn cannot_all_be_met(facts: [Fact], goals: [Item], blamed: Set<Int>) -> Bool {
+  (every at in blamed { 0 <= at < goals.size }) and every applicant: List<Int> {
+    if is_possible(facts, applicant) {
+      any at in 0..goals.size { blamed.has(at) and not meets(goals[at], applicant) }
+    }
+  }
+}
+
+// Returns a possible applicant, for a search to start from.
+pub fn first_candidate(facts: [Fact]) -> List<Int> {
+  claim is_possible(facts, result)
+
+  facts.map(fact => Int(fact.low))
+}
+
+// Returns whether anyone can meet the item, and if so leaves such a person in `candidate`. Any
+// start gives the same answer, but the last search's candidate is often nearly right.
+pub fn can_be_met(facts: [Fact], item: Item, edit candidate: List<Int>) -> Bool {
+  proved require is_possible(facts, candidate)
+  claim is_possible(facts, candidate)
+  claim if result { meets(item, candidate) } else { is_impossible(facts, item) }
+
+  var goals: List<Item> = [item]
+  solve(facts, edit goals, edit candidate) is :found
+}
+
+fn solve(facts: [Fact], edit goals: List<Item>, edit candidate: List<Int>) -> Outcome {
+  proved require is_possible(facts, candidate)
+  claim goals == old goals and is_possible(facts, candidate)
+  claim if result is :found {
+    every goal in goals { meets(goal, candidate) }
+  }
+
+  claim if result is :blocked(blamed) { cannot_all_be_met(facts, goals, blamed) }
+
+  loop {
+    invariant is_possible(facts, candidate)
+
+    missed = goals.find_last_where(goal => not is_met(goal, candidate)) else return :found
+    match goals[missed] {
+      :check(condition) => {
+        outcome = change_answer(facts, goals, condition.fact, edit candidate)
+        if outcome is :blocked(_) { return outcome }
+      }
+      :all(parts) => {
+        part = parts[hardest_missed(parts, goals, candidate)]
+        return try_each(facts, [part], missed, edit goals, edit candidate)
+      }
+      :any(parts) => return try_each(facts, copy parts, missed, edit goals, edit candidate)
+    }
+  }
+}
+
+// Adds each option in turn as a goal. Whoever meets the goal at `parent` meets one of the options.
+fn try_each(
+  facts: [Fact],
+  options: [Item],
+  parent: Size,
+  edit goals: List<Item>,
+  edit candidate: List<Int>,
+) -> Outcome {
+  proved require is_possible(facts, candidate) and parent < goals.size
+  proved require every applicant: List<Int> {
+    if meets(goals[parent], applicant) {
+      any option in options { meets(option, applicant) }
+    }
+  }
+
+  claim goals == old goals and is_possible(facts, candidate)
+  claim if result is :found {
+    every goal in goals { meets(goal, candidate) }
+  }
+
+  claim if result is :blocked(blamed) { cannot_all_be_met(facts, goals, blamed) }
+
+  top = goals.size
+  var blamed = Set<Int>()
+  blamed.add(parent)
+  for index, option in options {
+    invariant goals == old goals and is_possible(facts, candidate)
+    invariant blamed.has(parent) and every at in blamed { 0 <= at < top }
+    invariant every applicant: List<Int> {
+      if is_possible(facts, applicant)
+          and (any tried in options[..index] { meets(tried, applicant) }) {
+        any at in 0..top { blamed.has(at) and not meets(goals[at], applicant) }
+      }
+    }
+
+    goals.push(option)
+    outcome = solve(facts, edit goals, edit candidate)
+    goals.truncate(top)
+    :blocked(reasons) = outcome else return :found
+
+    // If this option isn't to blame, the others would be blocked in the same way.
+    if not reasons.has(top) { return outcome }
+
+    blamed.add_all(reasons)
+    _ = blamed.swap_remove(top)
+  }
+
+  :blocked(blamed)
+}
+
+// Gives the candidate the lowest answer for one fact that passes every condition among the goals.
+fn change_answer(facts: [Fact], goals: [Item], fact: Size, edit candidate: List<Int>) -> Outcome {
+  proved require is_possible(facts, candidate)
+  claim is_possible(facts, candidate)
+  claim if result is :blocked(blamed) { cannot_all_be_met(facts, goals, blamed) }
+
+  var answer = Int(facts[fact].low), blamed = Set<Int>()
+  while answer <= facts[fact].high {
+    invariant answer >= facts[fact].low and every at in blamed { 0 <= at < goals.size }
+    invariant every applicant: List<Int> {
+      if is_possible(facts, applicant) and applicant[fact] < answer {
+        any at in 0..goals.size { blamed.has(at) and not meets(goals[at], applicant) }
+      }
+    }
+
+    // Blaming the goal that rules out the most keeps the blamed set small.
+    strictest =
+      goals.find_max_by(goal => next_answer(goal, fact, answer)) else panic("there's a goal")
+    next = next_answer(goals[strictest], fact, answer)
+    if next == answer {
+      candidate[fact] = answer
+      return :found
+    }
+
+    blamed.add(strictest)
+    answer = next
+  }
+
+  :blocked(blamed)
+}
+
+// Returns `answer` unless the goal is a condition on this fact that refuses it, and then the end of
+// a run of answers that it refuses.
+fn next_answer(goal: Item, fact: Size, answer: Int) -> Int {
+  require answer <= scale_end
+  claim result >= answer
+  claim every applicant: List<Int> {
+    if fact < applicant.size and answer <= applicant[fact] < result { not meets(goal, applicant) }
+  }
+
+  :check(condition) = goal else return answer
+  if condition.fact != fact or accepts(condition.test, answer) { return answer }
+
+  never_again = scale_end + 1
+  match condition.test {
+    :compare(:at_least | :equal, number) if answer < number.point => number.point
+    :compare(:more, number) => number.point + 1
+    :compare(:unequal, _) | :none_of(_) | :yes => answer + 1
+    :one_of(choices) => choices.filter(choice => choice > answer).min() else never_again
+    :compare(_, _) | :no => never_again
+  }
+}
+
+// Returns the position of the missed part that has the fewest ways left to be met. Which part it
+// is only affects speed.
+fn hardest_missed(parts: [Item], goals: [Item], candidate: [Int]) -> Size {
+  var is_settled = List.filled(candidate.size, false)
+  for goal in goals {
+    if goal is :check(condition) { is_settled[condition.fact] = true }
+  }
+
+  parts.find_min_by(part => match part {
+    _ if is_met(part, candidate) => Int.max_value()
+    :any(options) => options.count(option => not looks_blocked(option, is_settled, candidate))
+    :check(_) | :all(_) => 0
+  }) else panic("a group that's missed has a part that's missed")
+}
+
+// Whether meeting the item would take changing an answer that some goal depends on.
+fn looks_blocked(item: Item, is_settled: [Bool], candidate: [Int]) -> Bool {
+  match item {
+    :check(condition) => is_settled[condition.fact] and not is_met(item, candidate)
+    :all(parts) => parts.any(part => looks_blocked(part, is_settled, candidate))
+    :any(parts) => parts.all(part => looks_blocked(part, is_settled, candidate))
+  }
+}
+
+fn is_met(item: Item, applicant: [Int]) -> Bool {
+  claim result == meets(item, applicant)
+
+  match item {
+    :check(condition) => accepts(condition.test, applicant[condition.fact])
+    :all(parts) => parts.all(part => is_met(part, applicant))
+    :any(parts) => parts.any(part => is_met(part, applicant))
+  }
+}
+
+fn accepts(test: Test, answer: Int) -> Bool {
+  claim result == passes(test, answer)
+
+  match test {
+    :compare(comparison, number) => match comparison {
+      :less => answer < number.point
+      :at_most => answer <= number.point
+      :equal => answer == number.point
+      :unequal => answer != number.point
+      :at_least => answer >= number.point
+      :more => answer > number.point
+    }
+    :one_of(choices) => choices.has(answer)
+    :none_of(choices) => not choices.has(answer)
+    :yes => answer >= 1
+    :no => answer <= 0
+  }
+}

@@ -1,0 +1,52 @@
+import ./model
+import ./parser
+
+fn anyone_qualifies(text: Str) -> Bool {
+  file = parser.parse(text)
+  var candidate = first_candidate(file.facts)
+  can_be_met(file.facts, checklist.of(file.awards[0].rule), edit candidate)
+}
+
+fn allows(kind: Str, rule: Str) -> Bool {
+  anyone_qualifies("fact x \"X\": {kind}\naward \"A\" \{ {rule} }")
+}
+
+test "only whole numbers have nothing between them" {
+  expect not allows("whole number", "x > 17 and x < 18")
+  expect allows("number", "x > 17 and x < 18")
+  expect allows("number", "x > 3 and x < 3.000001")
+  expect not allows("whole number", "x >= 1 and x <= 2 and x != 1 and x != 2")
+  expect allows("number", "x >= 1 and x <= 2 and x != 1 and x != 2")
+}
+
+test "a boundary counts only if both sides include it" {
+  expect allows("number", "x >= 3.5 and x <= 3.50")
+  expect not allows("number", each("x > 3.5 and x <= 3.5", "x >= 3.5 and x < 3.5"))
+  expect allows("number from 0 to 4", each("x >= 4", "x <= 0"))
+  expect not allows("number from 0 to 4", each("x > 4", "x < 0"))
+}
+
+test "a number with no range can be beyond any that a file can write" {
+  expect allows("number", each("x > 999999999999.999999", "x < -999999999999.999999"))
+}
+
+test "ruling out every choice leaves `other`, if there is one" {
+  expect not allows(`one of "A", "B"`, `x not in ("A", "B")`)
+  expect allows(`one of "A", "B", other`, `x not in ("A", "B")`)
+}
+
+test "choices that have nothing to do with a clash aren't all tried" {
+  var facts = "fact x \"X\": number\n", rule = ""
+  for n in 0..100 {
+    facts.add("fact f{n} \"F{n}\": number\n")
+    rule.add("(f{n} = 1 or f{n} = 2) and ")
+  }
+
+  rule.add("(x = 1 or x = 2 or x = 3) and (x = 4 or x = 5 or x = 6)")
+  expect not anyone_qualifies("{facts} award \"A\" \{ {rule} }")
+}
+
+test "the search agrees with trying everyone" (seed: u64) {
+  formula = model.formula(seed)
+  expect anyone_qualifies(formula.file()) == model.everyone().any(person => formula.admits(person))
+}
