@@ -12,6 +12,14 @@ pub spec fn meets(item: Item, applicant: [Int]) -> Bool {
   }
 }
 
+// Lists the item's conditions in order.
+pub fn Item.conditions(self) -> List<Condition> {
+  match self {
+    :check(condition) => [condition]
+    :all(parts) | :any(parts) => parts.flat_map(part => part.conditions())
+  }
+}
+
 pub fn of(rule: Rule) -> Item {
   // The checklist admits exactly the same applicants as the rule.
   claim every applicant: List<Int> { meets(result, applicant) == admits(rule, applicant) }

@@ -1,0 +1,35 @@
+import ./model
+import ./parser
+
+// Returns the lines of each clash's conditions, counted from the rule's first.
+fn clashing_lines(rule: [Text]) -> List<List<Int>> {
+  file = parser.parse("{model.declared_facts} award \"A\" \{\n{rule.join("\n")} }")
+  var candidate = search.first_candidate(file.facts)
+  found = find(file.facts, checklist.of(file.awards[0].rule), edit candidate)
+  found.map(clash => places_in(clash).map(place => place.line - 4))
+}
+
+test "a rule that someone can meet has no clash" {
+  expect clashing_lines(["age > 1", "and age < 3"]).is_empty()
+  expect clashing_lines(["not (age > 3", "and age < 2)"]).is_empty()
+}
+
+test "conditions that aren't to blame are left out" {
+  expect clashing_lines(["gpa > 3", "and veteran", "and gpa != 5", "and gpa < 2"]) == [[1, 4]]
+  expect clashing_lines(["veteran", "and age > 4"]) == [[2]]
+}
+
+test "a clash can need more than two conditions" {
+  expect clashing_lines(["age >= 2", "and age <= 3", "and age != 2", "and age != 3"])
+    == [[1, 2, 3, 4]]
+}
+
+test "a clash with a group has something from each alternative" {
+  rule: List<Text> = ["gpa > 3", "and (gpa < 1", "or (veteran", "and gpa < 2))"]
+  expect clashing_lines(rule) == [[1, 2, 4]]
+}
+
+test "separate clashes are all found" {
+  expect clashing_lines(["gpa > 3", "and veteran", "and not (gpa >= 2", "or veteran)"]).sorted()
+    == [[1, 3], [2, 4]]
+}
