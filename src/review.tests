@@ -1,0 +1,47 @@
+import ./model
+import ./parser
+
+// Gives the lines of the item's conditions, counted from the rule's first.
+fn lines_of(item: Item) -> List<Int> {
+  item.conditions().map(condition => condition.place.line - 4)
+}
+
+fn verdict(rule: [Text]) -> Text {
+  file = parser.parse("{model.declared_facts} award \"A\" \{\n{rule.join("\n")} }")
+  match of(file.facts, file.awards[0].rule) {
+    :impossible(found) => "impossible by {found.map(lines_of)}"
+    :possible([]) => "fine"
+    :possible(dead_ends) => dead_ends
+      .map(dead => "{lines_of(dead.alternative)} by {dead.clashes.map(lines_of)}")
+      .join("; ")
+  }
+}
+
+test "alternatives that exclude each other are fine" {
+  expect verdict(["gpa < 1", "or gpa > 3"]) == "fine"
+  expect verdict(["not (gpa < 1", "and gpa > 3)"]) == "fine"
+}
+
+test "one impossible alternative leaves the award possible" {
+  expect verdict(["veteran", "or (gpa < 1", "and gpa > 3)"]) == "[2, 3] by [[2, 3]]"
+}
+
+test "an award is impossible once all its alternatives are" {
+  expect verdict(["age > 9", "or (gpa < 1", "and gpa > 3)"]) == "impossible by [[1, 2, 3]]"
+  expect verdict(["not (gpa >= 1", "or gpa <= 3)"]) == "impossible by [[1, 2]]"
+}
+
+test "an alternative can clash with conditions outside it, at any depth" {
+  expect verdict(["(gpa < 1", "or veteran)", "and gpa > 3"]) == "[1] by [[3, 1]]"
+  expect verdict(["gpa > 3", "and (age = 1", "or (age = 2", "and (veteran", "or gpa < 1)))"])
+    == "[5] by [[1, 5]]"
+}
+
+test "an alternative can be closed by another group" {
+  expect verdict(["(age = 1", "or age = 2)", "and (age = 2", "or age = 3)"])
+    == "[1] by [[3, 4, 1]]; [4] by [[1, 2, 4]]"
+}
+
+test "what's inside an impossible alternative isn't reported again" {
+  expect verdict(["veteran", "or (age > 9", "and (gpa < 1", "or gpa > 3))"]) == "[2, 3, 4] by [[2]]"
+}
