@@ -1,15 +1,18 @@
 // eligibility [FILE]
 //
-// Prints a checklist for each award in a rule file.
+// Prints a checklist for each award in a rule file, and warns of conditions that nobody could meet.
 import cli
 import io
 import printf
 import unicode
 import ./parser
+import ./rules { Place }
 import ./tokens { Mistake }
+import ./warnings
 import ./wording
 
-// Prints scholarship rules as checklists. Reads standard input if there's no FILE.
+// Prints scholarship rules as checklists, and warns of conditions that nobody could meet.
+// Reads standard input if there's no FILE.
 data Options { file: cli.File? }
 
 Options is cli.Cli { file as "FILE" }
@@ -21,10 +24,13 @@ const exit_output_lost: u8 = 3
 // A longer line isn't shown under an error, since it would wrap and the pointer would miss.
 const max_excerpt_chars = 200
 
-// Gives the place in the form that editors know, then the line itself with a pointer under it.
+// Gives a place in the form that editors know.
+fn located(name: Str, place: Place) -> Text { "{name}:{place.line}:{place.column}" }
+
+// Says what's wrong, and then shows the line with a pointer under it.
 fn error_message(name: Str, source: [u8], mistake: Mistake) -> Text {
   place = mistake.place
-  heading = "{name}:{place.line}:{place.column}: error: {mistake.message}"
+  heading = "{located(name, place)}: error: {mistake.message}"
   text = source.utf8_lossy()
   line = text.trim_prefix("\u{feff}").lines().get(place.line - 1) else return heading
   if line.char_count() > max_excerpt_chars { return heading }
@@ -53,6 +59,12 @@ fn main() -> u8 {
 
   io.write_stdout(wording.checklists(file)) catch e {
     return io.report(exit_output_lost, "eligibility: the output is incomplete: {e}")
+  }
+
+  for award in file.awards {
+    for warning in warnings.about(file.facts, award) {
+      io.print_error("\n{located(name, warning.place)}: warning: {warning.message}")
+    }
   }
 
   0

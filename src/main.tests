@@ -3,6 +3,8 @@ import server/scenarios { CommandResult, run_command, start_command }
 
 const nursing: [u8] = embed "../examples/nursing.rules"
 
+const clashing: [u8] = embed "../examples/clashing.rules"
+
 const nursing_checklist = """
   Prairie Health Scholarship
   ==========================
@@ -40,6 +42,43 @@ test "a file saved on Windows gives the same checklist" with scenarios {
   with_file(concat(["\u{feff}", nursing.replace("\n", "\r\n")]), () => {
     expect run_command("in") == CommandResult { stdout: nursing_checklist }
   })
+}
+
+test "warnings go to standard error, and the checklists keep every condition" with scenarios {
+  stdout = """
+    Returning Student Grant
+    =======================
+    You are eligible if all of these are true:
+      [ ] Your age is at least 25
+      [ ] At least one of these is true:
+          [ ] Your age is less than 21
+          [ ] Your grade average is at least 3.0
+
+    Honors Prize
+    ============
+    You are eligible if all of these are true:
+      [ ] Your grade average is at least 3.8
+      [ ] Your age is at most 30
+      [ ] Your grade average is at most 3.5
+
+    """
+  stderr = """
+
+    in:6:8: warning: one way to qualify for "Returning Student Grant" is impossible, but another remains
+      The impossible alternative is the condition at line 6, column 8.
+      No applicant can meet all of these:
+        - Your age is at least 25 (line 5, column 3)
+        - Your age is less than 21 (line 6, column 8)
+      Line 1 says that `age` is a whole number from 0 to 120.
+
+    in:9:1: warning: nobody can qualify for "Honors Prize"
+      No applicant can meet all of these:
+        - Your grade average is at least 3.8 (line 10, column 3)
+        - Your grade average is at most 3.5 (line 11, column 24)
+      Line 2 says that `gpa` is a number from 0 to 4.0.
+
+    """
+  with_file(clashing, () => { expect run_command("in") == CommandResult { stdout, stderr } })
 }
 
 test "a mistake in a later award is pointed at, and no checklist is printed" with scenarios {
