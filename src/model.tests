@@ -139,3 +139,37 @@ fn read_sentence(sentence: Str) -> Formula {
 
   :compares(subject.lower_ascii(), symbol, number)
 }
+
+// The line of `file` that has the first condition.
+pub const first_line = 6
+
+// Returns the lines of the conditions that play a part in some way for this person to qualify.
+// Only the conditions on the `required` lines are tested, and any others count as met.
+pub fn Formula.lines_used(self, person: Person, required: [Int]) -> List<Int> {
+  var line = first_line
+  used(self, true, person, required, edit line)
+}
+
+// Returns no lines if the formula doesn't come out as `wanted`.
+fn used(
+  formula: Formula,
+  wanted: Bool,
+  person: Person,
+  required: [Int],
+  edit line: Int,
+) -> List<Int> {
+  match formula {
+    :negated(inner) => used(inner, not wanted, person, required, edit line)
+    :all(parts) | :any(parts) => {
+      each_used = parts.map(part => used(part, wanted, person, required, edit line))
+      needs_all = (formula is :all(_)) == wanted
+      if needs_all and each_used.any(lines => lines.is_empty()) { return [] }
+      each_used.flat_map(lines => copy lines)
+    }
+    else => {
+      own = line
+      line += 1
+      if formula.admits(person) == wanted or not required.has(own) { [own] } else { [] }
+    }
+  }
+}
