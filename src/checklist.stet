@@ -34,8 +34,7 @@ fn translate(rule: Rule, is_negated: Bool) -> Item {
   }
 
   match rule {
-    :condition(condition) if is_negated =>
-      :check(Condition { ..condition, test: condition.test.opposite() })
+    :condition(condition) if is_negated => :check(condition.opposite())
     :condition(condition) => :check(condition)
     :negated(inner) => translate(inner, not is_negated)
     :all(parts) => {

@@ -90,7 +90,7 @@ table opposite_comparison(comparison: Comparison) -> Comparison {
   :more     => :at_most
 }
 
-pub fn Test.opposite(self) -> Test {
+fn Test.opposite(self) -> Test {
   claim every answer: Int { passes(result, answer) != passes(self, answer) }
 
   match self {
@@ -101,3 +101,5 @@ pub fn Test.opposite(self) -> Test {
     :no => :yes
   }
 }
+
+pub fn Condition.opposite(self) -> Condition { Condition { ..self, test: @test.opposite() } }

@@ -17,12 +17,14 @@ pub spec fn is_impossible(facts: [Fact], item: Item) -> Bool {
   }
 }
 
+spec fn misses_one(goals: [Item], blamed: Set<Int>, applicant: [Int]) -> Bool {
+  any at in 0..goals.size { blamed.has(at) and not meets(goals[at], applicant) }
+}
+
 // No possible applicant meets all of the blamed goals.
 spec fn cannot_all_be_met(facts: [Fact], goals: [Item], blamed: Set<Int>) -> Bool {
   (every at in blamed { 0 <= at < goals.size }) and every applicant: List<Int> {
-    if is_possible(facts, applicant) {
-      any at in 0..goals.size { blamed.has(at) and not meets(goals[at], applicant) }
-    }
+    if is_possible(facts, applicant) { misses_one(goals, blamed, applicant) }
   }
 }
 
@@ -93,32 +95,58 @@ fn try_each(
 
   claim if result is :blocked(blamed) { cannot_all_be_met(facts, goals, blamed) }
 
-  top = goals.size
+  base = goals.size
   var blamed = Set<Int>()
   blamed.add(parent)
   for index, option in options {
-    invariant goals == old goals and is_possible(facts, candidate)
-    invariant blamed.has(parent) and every at in blamed { 0 <= at < top }
+    invariant goals.size >= base and goals[..base] == old goals and is_possible(facts, candidate)
+    invariant blamed.has(parent) and every at in blamed { 0 <= at < base }
     invariant every applicant: List<Int> {
-      if is_possible(facts, applicant)
-          and (any tried in options[..index] { meets(tried, applicant) }) {
-        any at in 0..top { blamed.has(at) and not meets(goals[at], applicant) }
+      if is_possible(facts, applicant) and not misses_one(old goals, blamed, applicant) {
+        (every tried in options[..index] { not meets(tried, applicant) })
+          and every at in base..goals.size { meets(goals[at], applicant) }
       }
     }
 
     goals.push(option)
+    spec tried_goals = goals
     outcome = solve(facts, edit goals, edit candidate)
-    goals.truncate(top)
-    :blocked(reasons) = outcome else return :found
+    goals.truncate(goals.size - 1)
 
-    // If this option isn't to blame, the others would be blocked in the same way.
-    if not reasons.has(top) { return outcome }
+    // If only earlier goals are to blame, the other options would be blocked in the same way.
+    if outcome is not :blocked(reasons) or reasons.all(at => at < base) {
+      goals.truncate(base)
+      return outcome
+    }
 
-    blamed.add_all(reasons)
-    _ = blamed.swap_remove(top)
+    spec blamed_before = blamed
+    add_below(edit blamed, reasons, base)
+    prove every applicant: List<Int> {
+      if is_possible(facts, applicant) and not misses_one(old goals, blamed, applicant) {
+        not misses_one(old goals, blamed_before, applicant) and not meets(option, applicant)
+      }
+    } by {
+      prove not misses_one(old goals, blamed_before, applicant)
+      prove misses_one(tried_goals, reasons, applicant)
+    }
+
+    // The later options needn't consider anyone who meets this one. That's only worth recording if
+    // it took more than a clash with one other goal to find out.
+    if option is :check(condition) and reasons.size > 2 { goals.push(:check(condition.opposite())) }
   }
 
+  goals.truncate(base)
   :blocked(blamed)
+}
+
+fn add_below(edit set: Set<Int>, more: Set<Int>, limit: Int) {
+  claim every at: Int {
+    set.has(at) == ((old set).has(at) or (more.has(at) and at < limit))
+  }
+
+  for at in more {
+    if at < limit { set.add(at) }
+  }
 }
 
 // Gives the candidate the lowest answer for one fact that passes every condition among the goals.
@@ -132,7 +160,7 @@ fn change_answer(facts: [Fact], goals: [Item], fact: Size, edit candidate: List<
     invariant answer >= facts[fact].low and every at in blamed { 0 <= at < goals.size }
     invariant every applicant: List<Int> {
       if is_possible(facts, applicant) and applicant[fact] < answer {
-        any at in 0..goals.size { blamed.has(at) and not meets(goals[at], applicant) }
+        misses_one(goals, blamed, applicant)
       }
     }
 

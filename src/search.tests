@@ -46,6 +46,25 @@ test "choices that have nothing to do with a clash aren't all tried" {
   expect not anyone_qualifies("{facts} award \"A\" \{ {rule} }")
 }
 
+// Whether each of some facts can have a different number from 1 to `room`.
+fn can_all_differ(count: Int, room: Int) -> Bool {
+  var facts = "", parts = List<Text>()
+  for n in 0..count {
+    facts.add("fact f{n} \"F{n}\": number\n")
+    parts.push(List.filled_by(room, at => "f{n} = {at + 1}").join(" or "))
+    for other in 0..n {
+      for value in 1..=room { parts.push("f{n} != {value} or f{other} != {value}") }
+    }
+  }
+
+  anyone_qualifies("{facts} award \"A\" \{ ({parts.join(") and (")}) }")
+}
+
+test "a clash is found even if it takes every group to see it" {
+  expect can_all_differ(6, room: 6)
+  expect not can_all_differ(6, room: 5)
+}
+
 test "the search agrees with trying everyone" (seed: u64) {
   formula = model.formula(seed)
   expect anyone_qualifies(formula.file()) == model.everyone().any(person => formula.admits(person))
