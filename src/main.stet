@@ -41,6 +41,10 @@ fn error_message(name: Str, source: [u8], mistake: Mistake) -> Text {
 }
 
 fn main() -> u8 {
+  // No checklist is printed until the whole file has been parsed without a mistake.
+  claim before io.write_stdout(_) { parser.parse returned _ }
+  claim never uses Stdout except [io.write_stdout, cli.read, cli.report]  // cli prints --help.
+
   options = cli.read<Options>("eligibility") catch e { return cli.report(e) }
   name = if options.file is some(named) {
     printf.replace_control_chars(named.text())
