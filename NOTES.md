@@ -15,3 +15,20 @@
 4. If nobody can qualify for an award, or by one of its alternatives, I'm told so, and shown the
    conditions that clash and no others.
 5. If my file has a mistake, I'm shown where, and no checklist is printed, not even part of one.
+
+## Other rules
+- Facts are independent: any mix of possible answers is a possible applicant. A fact can't be
+  compared with another fact.
+- Only one mistake in a malformed file is reported. One in the characters, such as an unclosed quote,
+  is reported ahead of any in the grammar.
+- Two facts' wordings, two choices of one fact, or two awards' titles have to differ by more than case
+  and spacing. A condition has to spell a choice as it was declared.
+- A whole-number fact can't be compared with a fraction such as 17.5.
+- Control characters other than tabs are refused, even in comments. A run of spaces in quotes counts
+  as one, and those at the ends are dropped.
+- A number is printed as it was written.
+- The alternatives are those of the checklist, so the parts of `not (a and b)` are alternatives.
+- Alternatives inside an impossible award or alternative get no warnings of their own.
+- A warning lists several clashes if they share no condition. One that overlaps a listed clash may only
+  show up once that's mended.
+- A condition that everybody meets gets no warning.
