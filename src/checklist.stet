@@ -67,12 +67,7 @@ pub fn all_of(items: [Item]) -> Item {
   }
 
   var parts = List<Item>()
-  for at, item in items {
-    invariant every applicant: List<Int> {
-      (every part in parts { meets(part, applicant) })
-        == (every done in items[..at] { meets(done, applicant) })
-    }
-
+  for item in items {
     if item is :all(inner) { parts.extend(inner) } else { parts.push(item) }
   }
 

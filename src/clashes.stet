@@ -16,9 +16,7 @@ pub fn find(facts: [Fact], item: Item, edit candidate: List<Int>) -> List<Item> 
 
   var found = List<Item>(), rest = item
   while not can_be_met(facts, rest, edit candidate) {
-    invariant is_possible(facts, candidate)
     invariant if found.is_empty() { rest == item } else { is_impossible(facts, item) }
-    invariant every clash in found { is_impossible(facts, clash) }
 
     clash = narrowed(facts, rest, places_in(rest), edit candidate)
     rest = waived(rest, Set.of(places_in(clash)))

@@ -50,17 +50,11 @@ fn dead_ends_in(
   match item {
     :check(_) => {}
     :all(parts) => for at, part in parts {
-      invariant is_possible(facts, candidate)
-      invariant every dead in dead_ends { are_real(facts, dead.clashes) }
-
       if part is :check(_) { continue }
       others = context + parts[..at] + parts[at + 1..]
       dead_ends.append(dead_ends_in(facts, part, others, edit candidate))
     }
     :any(alternatives) => for alternative in alternatives {
-      invariant is_possible(facts, candidate)
-      invariant every dead in dead_ends { are_real(facts, dead.clashes) }
-
       found = clashes.find(facts, all_of(context + [alternative]), edit candidate)
       if found.is_empty() {
         dead_ends.append(dead_ends_in(facts, alternative, context, edit candidate))

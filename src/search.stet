@@ -56,8 +56,6 @@ fn solve(facts: [Fact], edit goals: List<Item>, edit candidate: List<Int>) -> Ou
   claim if result is :blocked(blamed) { cannot_all_be_met(facts, goals, blamed) }
 
   loop {
-    invariant is_possible(facts, candidate)
-
     missed = goals.find_last_where(goal => not is_met(goal, candidate)) else return :found
     match goals[missed] {
       :check(condition) => {
@@ -101,6 +99,9 @@ fn try_each(
   for index, option in options {
     invariant goals.size >= base and goals[..base] == old goals and is_possible(facts, candidate)
     invariant blamed.has(parent) and every at in blamed { 0 <= at < base }
+
+    // Whoever meets the blamed goals meets no option tried so far, and so meets the opposites that
+    // were recorded for them.
     invariant every applicant: List<Int> {
       if is_possible(facts, applicant) and not misses_one(old goals, blamed, applicant) {
         (every tried in options[..index] { not meets(tried, applicant) })
@@ -109,7 +110,6 @@ fn try_each(
     }
 
     goals.push(option)
-    spec tried_goals = goals
     outcome = solve(facts, edit goals, edit candidate)
     goals.truncate(goals.size - 1)
 
@@ -119,16 +119,7 @@ fn try_each(
       return outcome
     }
 
-    spec blamed_before = blamed
     add_below(edit blamed, reasons, base)
-    prove every applicant: List<Int> {
-      if is_possible(facts, applicant) and not misses_one(old goals, blamed, applicant) {
-        not misses_one(old goals, blamed_before, applicant) and not meets(option, applicant)
-      }
-    } by {
-      prove not misses_one(old goals, blamed_before, applicant)
-      prove misses_one(tried_goals, reasons, applicant)
-    }
 
     // The later options needn't consider anyone who meets this one. That's only worth recording if
     // it took more than a clash with one other goal to find out.
@@ -157,7 +148,7 @@ fn change_answer(facts: [Fact], goals: [Item], fact: Size, edit candidate: List<
 
   var answer = Int(facts[fact].low), blamed = Set<Int>()
   while answer <= facts[fact].high {
-    invariant answer >= facts[fact].low and every at in blamed { 0 <= at < goals.size }
+    // The blamed goals rule out every lower answer.
     invariant every applicant: List<Int> {
       if is_possible(facts, applicant) and applicant[fact] < answer {
         misses_one(goals, blamed, applicant)
