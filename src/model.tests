@@ -1,7 +1,8 @@
-// A small world for generated tests: random rules over four facts, every applicant, and a plain
-// reading of what a rule means. It calls none of the program's code.
+// Small worlds for generated tests: random facts, a random rule over them, every kind of applicant,
+// and a plain reading of what a rule means. It calls none of the program's code.
 import random
 
+// These are for tests that write their own rules.
 pub const declared_facts = """
   fact age "Age": whole number from 1 to 4
   fact gpa "GPA": number from 0
@@ -9,83 +10,196 @@ pub const declared_facts = """
   fact veteran: yes "Served", no "Never served"
   """
 
-pub data Person { age: F64, gpa: F64, field: Text, is_veteran: Bool }
+// A number is counted in ten-millionths, which is finer than a file can write.
+pub type Answer = number(i128) | choice(Text) | yes | no
+pub data Person { answers: List<Answer> }
 
-// Rules only compare with 0 to 5 and with 0.0, 0.5 and 1.0, so these people cover every case.
-pub fn everyone() -> List<Person> {
-  var people = List<Person>()
-  for age in [1.0, 2.0, 3.0, 4.0] {
-    for gpa in [0.0, 0.25, 0.5, 0.75, 1.0, 7.0] {
-      for field in ["Art", "Law", "Music"] {
-        for is_veteran in [false, true] { people.push(Person { age, gpa, field, is_veteran }) }
-      }
-    }
-  }
-
-  people
-}
+// Rules only compare a number fact with its `numbers`, which are in rising order.
+pub data Range { is_whole: Bool, numbers: List<Text>, from: Text?, to: Text? }
+pub type Fact = number(Range) | choice(choices: List<Text>, has_other: Bool) | yes_no
 
 pub type Formula =
-  | compares(fact: Text, symbol: Text, number: Text)
-  | studies(is_in: Bool, fields: List<Text>)
-  | veteran
+  | compares(fact: Int, symbol: Text, number: Text, value: i128)
+  | picks(fact: Int, is_in: Bool, choices: List<Text>)
+  | affirms(fact: Int)
   | all(List<Formula>)
   | any(List<Formula>)
   | negated(Formula)
 
-pub fn formula(seed: u64) -> Formula {
+// `everyone` has a person for each way that conditions on the facts could come out.
+pub data World { facts: List<Fact>, formula: Formula, everyone: List<Person> }
+
+const max_facts = 4
+
+// The line of a world's file that has the first condition.
+pub const first_line = max_facts + 2
+
+const whole_numbers: List<Text> = [
+  "-999,999,999,999", "-1,000", "-3", "-2", "-1", "0", "1", "2", "3", "4", "5", "7.0", "999",
+  "1,000", "999999999999",
+]
+
+const decimals: List<Text> = [
+  "-999,999,999,999.999999", "-1.5", "-1.000001", "-1", "-0.000001", "0.0", "0.000001", "0.000002",
+  "0.09", "0.5", "0.999999", "1.0", "1,000.50", "999999999999.999998", "999,999,999,999.999999",
+]
+
+// Some of these look like the words that a checklist puts around a choice.
+const choice_names: List<Text> = ["Art", "Law", "Film or TV", "not sure", "Art, Law"]
+
+// A test only gets a hundred seeds or so, which is too few worlds to reach the rarer clashes.
+pub fn worlds(seed: u64) -> List<World> {
   var rng = random.new(seed)
-  depth = 1 + rng.below(4)
-  draw(edit rng, depth)
+  List.filled_by(20, _ => draw_world(edit rng))
 }
 
-fn draw(edit rng: random.Rng, depth: Int) -> Formula {
-  if rng.below(4) == 0 { return :negated(draw(edit rng, depth)) }
+fn draw_world(edit rng: random.Rng) -> World {
+  var facts = List<Fact>()
+  for _ in 0..1 + rng.below(max_facts) { facts.push(draw_fact(edit rng)) }
+
+  var everyone: List<Person> = [Person { answers: [] }]
+  for fact in facts {
+    answers = fact.answers()
+    everyone = everyone.flat_map(person => answers.map(answer => Person {
+      answers: person.answers + [answer],
+    }))
+  }
+
+  depth = 1 + rng.below(4)
+  World { formula: draw(edit rng, facts, depth), facts, everyone }
+}
+
+fn draw_fact(edit rng: random.Rng) -> Fact {
+  match rng.below(4) {
+    0 => :number(draw_range(edit rng, true, whole_numbers, 6))
+    1 => :number(draw_range(edit rng, false, decimals, 3))
+    2 => :choice(copy choice_names[..1 + rng.below(choice_names.size)], rng.below(2) == 0)
+    else => :yes_no
+  }
+}
+
+// Half the time the numbers are neighbors in the pool, since those are the closest together.
+fn draw_range(edit rng: random.Rng, is_whole: Bool, pool: [Text], count: Int) -> Range {
+  start = rng.below(pool.size - count + 1)
+  var numbers = if rng.below(2) == 0 { copy pool[start..start + count] } else { copy pool }
+  while numbers.size > count { _ = numbers.remove(rng.below(numbers.size)) }
+
+  ends = [rng.below(count), rng.below(count)].sorted()
+  from = if rng.below(2) == 0 { some(numbers[ends[0]]) } else { none }
+  to = if rng.below(2) == 0 { some(numbers[ends[1]]) } else { none }
+  Range { is_whole, numbers, from, to }
+}
+
+fn draw(edit rng: random.Rng, facts: [Fact], depth: Int) -> Formula {
+  if rng.below(4) == 0 { return :negated(draw(edit rng, facts, depth)) }
   if depth > 0 and rng.below(5) > 0 {
     var parts = List<Formula>()
-    for _ in 0..2 + rng.below(2) { parts.push(draw(edit rng, depth - 1)) }
+    for _ in 0..2 + rng.below(2) { parts.push(draw(edit rng, facts, depth - 1)) }
     return if rng.below(2) == 0 { :all(parts) } else { :any(parts) }
   }
 
-  symbol = ["<", "<=", "=", "!=", ">=", ">"][rng.below(6)]
-  match rng.below(4) {
-    0 => :compares("age", symbol, "{rng.below(6)}")
-    1 => :compares("gpa", symbol, ["0.0", "0.5", "1.0"][rng.below(3)])
-    2 => :studies(
-      rng.below(2) == 0,
-      "{["Art", "Law", "Law Art"][rng.below(3)]}".words().map(word => Text(word)),
-    )
-    else => :veteran
+  fact = rng.below(facts.size)
+  match facts[fact] {
+    :number(range) => {
+      symbol = ["<", "<=", "=", "!=", ">=", ">"][rng.below(6)]
+      number = range.numbers[rng.below(range.numbers.size)]
+      :compares(fact, symbol, number, value_of(number))
+    }
+    :choice(choices, _) => {
+      var listed = copy choices
+      rng.shuffle(edit listed)
+      listed.truncate(1 + rng.below(4))
+      :picks(fact, rng.below(2) == 0, listed)
+    }
+    :yes_no => :affirms(fact)
   }
 }
+
+// Counts a written number's ten-millionths, a digit at a time.
+fn value_of(number: Str) -> i128 {
+  var digits: i128 = 0, unit: i128 = 10_000_000, is_past_point = false
+  for byte in number.bytes {
+    if byte == '-' { unit = -unit }
+    if byte == '.' { is_past_point = true }
+    digit = byte.to_digit(10) else continue
+    digits = digits * 10 + i128(digit)
+    if is_past_point { unit /= 10 }
+  }
+
+  digits * unit
+}
+
+fn Fact.answers(self) -> List<Answer> {
+  match self {
+    :number(range) => range.values().map(value => Answer.number(value))
+    :choice(choices, has_other) => {
+      names: List<Text> = if has_other { choices + [Text("Music")] } else { choices }
+      names.map(name => Answer.choice(name))
+    }
+    :yes_no => [:no, :yes]
+  }
+}
+
+// Tries each number, one just above each, and one below them all.
+fn Range.values(self) -> List<i128> {
+  step = value_of(if @is_whole { "1" } else { "0.0000001" })
+  var values: List<i128> = [value_of(@numbers[0]) - step]
+  for number in @numbers { values.extend([value_of(number), value_of(number) + step]) }
+  values.dedup()
+  if @from is some(from) { values.retain(value => value >= value_of(from)) }
+  if @to is some(to) { values.retain(value => value <= value_of(to)) }
+  values
+}
+
+// The fact at position 0 is named f0, and is declared on line 1.
+pub fn World.file(self) -> Text {
+  lines = List.filled_by(max_facts, at => @facts.get(at).map(fact => fact.source(at)) else "")
+  "{lines.join("\n")}\naward \"A\" \{\n{@formula.source()}\n}\n"
+}
+
+fn Fact.source(self, at: Int) -> Text {
+  start = "fact f{at} \"Fact {at}\":"
+  match self {
+    :number(range) => {
+      from = range.from.map(number => " from {number}") else ""
+      to = range.to.map(number => " to {number}") else ""
+      "{start} {if range.is_whole { "whole number" } else { "number" }}{from}{to}"
+    }
+    :choice(choices, has_other) =>
+      "{start} one of {quoted(choices)}{if has_other { ", other" } else { "" }}"
+    :yes_no => "fact f{at}: yes \"Fact {at} is true\", no \"Fact {at} is false\""
+  }
+}
+
+fn quoted(choices: [Text]) -> Text { "\"{choices.join("\", \"")}\"" }
 
 // Each condition gets a line of its own.
 pub fn Formula.source(self) -> Text {
   match self {
-    :compares(fact, symbol, number) => "{fact} {symbol} {number}"
-    :studies(is_in, [field]) => "field {if is_in { "=" } else { "!=" }} \"{field}\""
-    :studies(is_in, fields) =>
-      "field {if is_in { "in" } else { "not in" }} (\"{fields.join("\", \"")}\")"
-    :veteran => "veteran"
+    :compares(fact, symbol, number, _) => "f{fact} {symbol} {number}"
+    :picks(fact, is_in, [choice]) => "f{fact} {if is_in { "=" } else { "!=" }} \"{choice}\""
+    :picks(fact, is_in, choices) =>
+      "f{fact} {if is_in { "in" } else { "not in" }} ({quoted(choices)})"
+    :affirms(fact) => "f{fact}"
     :all(parts) => "({parts.map(part => part.source()).join("\nand ")})"
     :any(parts) => "({parts.map(part => part.source()).join("\nor ")})"
     :negated(inner) => "not {inner.source()}"
   }
 }
 
-pub fn Formula.file(self) -> Text { "{declared_facts}\naward \"A\" \{\n{@source()}\n}\n" }
-
 pub fn Formula.admits(self, person: Person) -> Bool {
   match self {
-    :compares(fact, symbol, number) => {
-      answer = if fact == "age" { person.age } else { person.gpa }
-      limit = number.to_float() else panic("{number} isn't a number")
+    :compares(fact, symbol, _, limit) => {
+      :number(answer) = person.answers[fact] else panic("f{fact} isn't a number")
       (answer < limit and symbol is "<" | "<=" | "!=")
         or (answer == limit and symbol is "<=" | "=" | ">=")
         or (answer > limit and symbol is ">" | ">=" | "!=")
     }
-    :studies(is_in, fields) => fields.has(person.field) == is_in
-    :veteran => person.is_veteran
+    :picks(fact, is_in, choices) => {
+      :choice(answer) = person.answers[fact] else panic("f{fact} isn't a choice")
+      choices.has(answer) == is_in
+    }
+    :affirms(fact) => person.answers[fact] is :yes
     :all(parts) => parts.all(part => part.admits(person))
     :any(parts) => parts.any(part => part.admits(person))
     :negated(inner) => not inner.admits(person)
@@ -93,9 +207,10 @@ pub fn Formula.admits(self, person: Person) -> Bool {
 }
 
 // Reads printed lines as a student would: the first is a sentence, or else a heading for the lines
-// that are indented below it.
+// that are indented below it. Every word counts, and wording that isn't known here fails the test.
 pub fn read_back(lines: [Str]) -> Formula {
-  if lines.size == 1 { return read_sentence(lines[0].trim_chars(ascii_set(" []-"))) }
+  first = lines[0].trim_start().trim_prefix("[ ] ").trim_prefix("- ")
+  if lines.size == 1 { return read_sentence(first) }
 
   var parts = List<Formula>(), start = 1
   for at in 2..=lines.size {
@@ -105,26 +220,22 @@ pub fn read_back(lines: [Str]) -> Formula {
     }
   }
 
-  heading = lines[0].lower_ascii()
-  if heading.contains("at least one of these") { return :any(parts) }
-  expect heading.contains("all of these") or (heading.contains("this is true") and parts.size == 1)
-  :all(parts)
+  match first.trim_prefix("You are eligible if ").lower_ascii() {
+    "at least one of these is true:" => :any(parts)
+    "all of these are true:" | "no applicant can meet all of these:" => :all(parts)
+    "this is true:" | "no applicant can meet this:" if parts.size == 1 => :all(parts)
+    else => panic("can't read {first}")
+  }
 }
 
 fn indent_of(line: Str) -> Int { line.size - line.trim_start().size }
 
 fn read_sentence(sentence: Str) -> Formula {
-  if sentence == "Served" { return :veteran }
-  if sentence == "Never served" { return :negated(:veteran) }
-
   (subject, some(rest)) = sentence.cut_text(" is ") else panic("can't read {sentence}")
-  if subject == "Field" {
-    is_in = not (rest.starts_with("not ") or rest.starts_with("neither "))
-    return :studies(
-      is_in,
-      ["Art", "Law"].filter(field => rest.contains(field)).map(field => Text(field)),
-    )
-  }
+  fact = subject.trim_prefix("Fact ").to_int() else panic("can't read {sentence}")
+  if rest == "true" { return :affirms(fact) }
+  if rest == "false" { return :negated(:affirms(fact)) }
+  if rest.has('"') { return read_choices(fact, rest) }
 
   (words, some(number)) = rest.cut_last(' ') else panic("can't read {sentence}")
   symbol = match words {
@@ -137,11 +248,23 @@ fn read_sentence(sentence: Str) -> Formula {
     else => panic("can't read {sentence}")
   }
 
-  :compares(subject.lower_ascii(), symbol, number)
+  :compares(fact, symbol, number, value_of(number))
 }
 
-// The line of `file` that has the first condition.
-pub const first_line = 6
+fn read_choices(fact: Int, phrase: Str) -> Formula {
+  var choices = List<Text>(), words = ""
+  for at, piece in phrase.split('"').list() {
+    if at % 2 == 1 { choices.push(piece) }
+    words.add(if at % 2 == 1 { "_" } else { piece })
+  }
+
+  match words {
+    "_" | "_ or _" | "_, _ or _" | "_, _, _ or _" => :picks(fact, true, choices)
+    "not _" | "neither _ nor _" | "neither _, _ nor _" | "neither _, _, _ nor _" =>
+      :picks(fact, false, choices)
+    else => panic("can't read {phrase}")
+  }
+}
 
 // Returns the lines of the conditions that play a part in some way for this person to qualify.
 // Only the conditions on the `required` lines are tested, and any others count as met.
@@ -173,3 +296,17 @@ fn used(
     }
   }
 }
+
+test "the worlds reach the corners of the format" {
+  drawn = List.filled_by(10, seed => worlds(u64(seed))).flat_map(batch => copy batch)
+  facts = drawn.flat_map(world => copy world.facts)
+  expect facts.any(fact => fact is :number(range) and not range.is_whole and range.to is not none)
+  expect facts.any(fact => fact is :choice(_, false))
+
+  rules = drawn.map(world => world.formula.source())
+  expect rules.any(rule => rule.contains("< -1"))
+  expect rules.any(rule => rule.contains(" 0.000001") and rule.contains(" 0.000002"))
+  expect rules.any(rule => rule.lines().any(line => line.count("\"") == 6))
+}
+
+expect value_of("-1,000.000001") == -10_000_000_010

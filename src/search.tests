@@ -66,6 +66,8 @@ test "a clash is found even if it takes every group to see it" {
 }
 
 test "the search agrees with trying everyone" (seed: u64) {
-  formula = model.formula(seed)
-  expect anyone_qualifies(formula.file()) == model.everyone().any(person => formula.admits(person))
+  for world in model.worlds(seed) {
+    expect anyone_qualifies(world.file())
+      == world.everyone.any(person => world.formula.admits(person))
+  }
 }

@@ -1,4 +1,4 @@
-import ./model { Formula }
+import ./model { World }
 import ./parser
 
 fn warnings_in(text: Str) -> List<Warning> {
@@ -35,8 +35,8 @@ test "a clash names the declaration that limits its fact" {
 
 fn numbers_from(start: Int, count: Int) -> List<Int> { List.filled_by(count, at => start + at) }
 
-fn all_lines(formula: Formula) -> List<Int> {
-  numbers_from(model.first_line, formula.source().lines().size)
+fn all_lines(world: World) -> List<Int> {
+  numbers_from(model.first_line, world.formula.source().lines().size)
 }
 
 fn number_after(text: Str, marker: Str) -> Int? {
@@ -45,42 +45,47 @@ fn number_after(text: Str, marker: Str) -> Int? {
 }
 
 // The lines of the conditions that a warning is about, going by what it says.
-fn lines_blamed(formula: Formula, warning: Warning) -> List<Int> {
-  if warning.message.starts_with("nobody can qualify") { return all_lines(formula) }
+fn lines_blamed(world: World, warning: Warning) -> List<Int> {
+  if warning.message.starts_with("nobody can qualify") { return all_lines(world) }
   numbers_from(warning.place.line, number_after(warning.message, "alternative is the ") else 1)
 }
 
 // Whether anyone can qualify by one of `lines`, if only the `required` conditions are tested.
-fn is_open(formula: Formula, lines: [Int], required: [Int]) -> Bool {
-  model.everyone().any(person => formula.lines_used(person, required).any(line => lines.has(line)))
+fn is_open(world: World, lines: [Int], required: [Int]) -> Bool {
+  world.everyone.any(
+    person => world.formula.lines_used(person, required).any(line => lines.has(line))
+  )
 }
 
 test "warnings cover just the conditions by which nobody can qualify" (seed: u64) {
-  formula = model.formula(seed)
-  found = warnings_in(formula.file())
-  lines = all_lines(formula)
-  usable = Set.of(model.everyone().flat_map(person => formula.lines_used(person, lines)))
-  expect found.flat_map(warning => lines_blamed(formula, warning))
-    == lines.filter(line => not usable.has(line))
-  expect found.any(warning => warning.message.starts_with("nobody can qualify"))
-    == not model.everyone().any(person => formula.admits(person))
+  for world in model.worlds(seed) {
+    found = warnings_in(world.file())
+    lines = all_lines(world)
+    usable = Set.of(world.everyone.flat_map(person => world.formula.lines_used(person, lines)))
+    expect found.flat_map(warning => lines_blamed(world, warning))
+      == lines.filter(line => not usable.has(line))
+    expect found.any(warning => warning.message.starts_with("nobody can qualify"))
+      == not world.everyone.any(person => world.formula.admits(person))
+  }
 }
 
 test "each printed clash is impossible, is to blame, and has no spare condition" (seed: u64) {
-  formula = model.formula(seed)
-  for warning in warnings_in(formula.file()) {
-    blamed = lines_blamed(formula, warning)
-    clashes = warning.message.split_text("No applicant can meet").list()[1..]
-    expect not clashes.is_empty()
-    for clash in clashes {
-      items = clash.lines().filter(line => line.trim().starts_with("- "))
-      as_read = model.read_back(["all of these"] + items.map(line => line.cut_text(" (line").0))
-      expect not model.everyone().any(person => as_read.admits(person))
+  for world in model.worlds(seed) {
+    for warning in warnings_in(world.file()) {
+      blamed = lines_blamed(world, warning)
+      clashes = warning.message.split_text("No applicant").list()[1..]
+      expect not clashes.is_empty()
+      for clash in clashes {
+        items = clash.lines().filter(line => line.trim().starts_with("- "))
+        heading = "No applicant{clash.lines()[0]}"
+        as_read = model.read_back([heading[..]] + items.map(line => line.cut_text(" (line").0))
+        expect not world.everyone.any(person => as_read.admits(person))
 
-      lines = items.filter_map(line => number_after(line, "(line "))
-      expect not is_open(formula, blamed, lines)
-      for spare in lines {
-        expect is_open(formula, blamed, lines.filter(line => line != spare))
+        lines = items.filter_map(line => number_after(line, "(line "))
+        expect not is_open(world, blamed, lines)
+        for spare in lines {
+          expect is_open(world, blamed, lines.filter(line => line != spare))
+        }
       }
     }
   }

@@ -55,8 +55,11 @@ test "each award has a title, and its groups are indented" {
 }
 
 test "the printed words admit the same people as the file's text" (seed: u64) {
-  formula = model.formula(seed)
-  checklist_text = checklists(parser.parse(formula.file()))
-  as_read = model.read_back(checklist_text.lines()[2..])
-  for person in model.everyone() { expect as_read.admits(person) == formula.admits(person) }
+  for world in model.worlds(seed) {
+    checklist_text = checklists(parser.parse(world.file()))
+    as_read = model.read_back(checklist_text.lines()[2..])
+    for person in world.everyone {
+      expect as_read.admits(person) == world.formula.admits(person)
+    }
+  }
 }
