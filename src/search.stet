@@ -140,17 +140,39 @@ fn add_below(edit set: Set<Int>, more: Set<Int>, limit: Int) {
   }
 }
 
-// Gives the candidate the lowest answer for one fact that passes every condition among the goals.
+// Gives the candidate a new answer for one fact that passes every condition among the goals.
 fn change_answer(facts: [Fact], goals: [Item], fact: Size, edit candidate: List<Int>) -> Outcome {
   proved require is_possible(facts, candidate)
   claim is_possible(facts, candidate)
   claim if result is :blocked(blamed) { cannot_all_be_met(facts, goals, blamed) }
 
-  var answer = Int(facts[fact].low), blamed = Set<Int>()
+  // Going on from the current answer saves passing again over all those that were ruled out before.
+  if answer_from(facts, goals, fact, candidate[fact] + 1, edit candidate) is :found {
+    return :found
+  }
+
+  answer_from(facts, goals, fact, facts[fact].low, edit candidate)
+}
+
+// Gives the candidate the first such answer from `start` up.
+fn answer_from(
+  facts: [Fact],
+  goals: [Item],
+  fact: Size,
+  start: Int,
+  edit candidate: List<Int>,
+) -> Outcome {
+  proved require is_possible(facts, candidate) and fact < facts.size and facts[fact].low <= start
+  claim is_possible(facts, candidate)
+  claim if result is :blocked(blamed) and start == facts[fact].low {
+    cannot_all_be_met(facts, goals, blamed)
+  }
+
+  var answer = start, blamed = Set<Int>()
   while answer <= facts[fact].high {
-    // The blamed goals rule out every lower answer.
+    // The blamed goals rule out every answer so far.
     invariant every applicant: List<Int> {
-      if is_possible(facts, applicant) and applicant[fact] < answer {
+      if is_possible(facts, applicant) and start <= applicant[fact] < answer {
         misses_one(goals, blamed, applicant)
       }
     }

@@ -5,9 +5,11 @@ set -eu
 # Prints a line for each number from 1 to $1, with that number in place of each @ in $2.
 repeat() { seq "$1" | sed "s/.*/$(printf %s "$2" | tr @ '&')/"; }
 
-# Runs the program on an award whose rule is on standard input, and which may use f1 to f10000.
+# Runs the program on an award whose rule is on standard input, and which may use f1 to f10000 and
+# any fact that $1 declares.
 run() {
-  { repeat 10000 'fact f@ "Fact @": whole number'; echo 'award "Large" {'; cat; echo '}'; } > rules
+  { repeat 10000 'fact f@ "Fact @": whole number'; echo "${1-}"; } > rules
+  { echo 'award "Large" {'; cat; echo '}'; } >> rules
   "$PROGRAM" rules > out 2> err
 }
 
@@ -37,3 +39,26 @@ expect_count 0 err 'nobody can qualify'
 { repeat 100 'f@ > 1 and (f@ > 2 or ('; echo 'f1 < 0'; repeat 100 '))'; } | run
 expect_count 201 out '[ ] Fact'
 expect_count 1 err 'another remains'
+
+choices() { echo "fact c \"Choice\": one of $(repeat "$1" '"c@",') $2"; }
+
+# Each of 2,001 choices is ruled out by its own condition, so the clash needs them all. A search
+# that went back to the first choice at each step would take over an hour.
+{ repeat 2000 'c != "c@" and'; echo 'f1 > 0 and c != "last"'; } | run "$(choices 2000 '"last"')"
+expect_count 1 err 'nobody can qualify'
+expect_count 2001 err '- Choice is not'
+expect_count 0 err '- Fact'
+
+# With `other`, there's no clash.
+{ repeat 2000 'c != "c@" and'; echo 'f1 > 0'; } | run "$(choices 2000 other)"
+expect_count 0 err 'warning'
+
+# 500 choices are ruled out from last to first, which is the slowest order.
+{ echo 'c != "last"'; repeat 499 'and c != "c@"' | sed '1!G;h;$!d'; } | run "$(choices 499 '"last"')"
+expect_count 1 err 'nobody can qualify'
+expect_count 500 err '- Choice is not'
+
+# An alternative is closed because each of 500 whole numbers is ruled out.
+{ repeat 500 'f1 != @ and'; echo '(f2 = 1 or (f1 >= 1 and f1 <= 500))'; } | run
+expect_count 1 err 'another remains'
+expect_count 502 err '- Fact 1 '
