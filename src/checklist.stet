@@ -12,6 +12,13 @@ pub spec fn meets(item: Item, applicant: [Int]) -> Bool {
   }
 }
 
+pub spec fn parts_of(item: Item) -> [Item] {
+  match item {
+    :check(_) => []
+    :all(parts) | :any(parts) => parts
+  }
+}
+
 // Lists the item's conditions in order.
 pub fn Item.conditions(self) -> List<Condition> {
   match self {

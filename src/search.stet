@@ -6,6 +6,7 @@
 // tries each in turn. A dead end says which goals are to blame, so the search can go straight back
 // to one of those, and doesn't retry every combination of choices that had nothing to do with it.
 import ./checklist { Item, meets }
+import ./progress { a_part_uses_depth, depth_left, is_unused_part }
 import ./rules { Fact, Test, is_possible, passes, scale_end }
 
 // `blocked` has positions in the stack of goals.
@@ -28,6 +29,21 @@ spec fn cannot_all_be_met(facts: [Fact], goals: [Item], blamed: Set<Int>) -> Boo
   }
 }
 
+spec fn is_about(goal: Item, fact: Int) -> Bool {
+  goal is :check(condition) and condition.fact == fact
+}
+
+// The applicant meets every goal that's a condition on this fact.
+spec fn settles(goals: [Item], fact: Int, applicant: [Int]) -> Bool {
+  every goal in goals {
+    if is_about(goal, fact) { meets(goal, applicant) }
+  }
+}
+
+spec fn conditions_missed(goals: [Item], applicant: [Int]) -> Int {
+  goals.count(goal => goal is :check(_) and not meets(goal, applicant))
+}
+
 // Returns a possible applicant, for a search to start from.
 pub fn first_candidate(facts: [Fact]) -> List<Int> {
   claim is_possible(facts, result)
@@ -41,6 +57,7 @@ pub fn can_be_met(facts: [Fact], item: Item, edit candidate: List<Int>) -> Bool 
   proved require is_possible(facts, candidate)
   claim is_possible(facts, candidate)
   claim if result { meets(item, candidate) } else { is_impossible(facts, item) }
+  claim terminates
 
   var goals: List<Item> = [item]
   solve(facts, edit goals, edit candidate) is :found
@@ -54,8 +71,11 @@ fn solve(facts: [Fact], edit goals: List<Item>, edit candidate: List<Int>) -> Ou
   }
 
   claim if result is :blocked(blamed) { cannot_all_be_met(facts, goals, blamed) }
+  decreases (depth_left(goals), 1)
 
   loop {
+    decreases conditions_missed(goals, candidate)
+
     missed = goals.find_last_where(goal => not is_met(goal, candidate)) else return :found
     match goals[missed] {
       :check(condition) => {
@@ -86,12 +106,15 @@ fn try_each(
     }
   }
 
+  proved require every option in options { is_unused_part(option, goals, parent) }
+
   claim goals == old goals and is_possible(facts, candidate)
   claim if result is :found {
     every goal in goals { meets(goal, candidate) }
   }
 
   claim if result is :blocked(blamed) { cannot_all_be_met(facts, goals, blamed) }
+  decreases (depth_left(goals), 0)
 
   base = goals.size
   var blamed = Set<Int>()
@@ -99,6 +122,7 @@ fn try_each(
   for index, option in options {
     invariant goals.size >= base and goals[..base] == old goals and is_possible(facts, candidate)
     invariant blamed.has(parent) and every at in blamed { 0 <= at < base }
+    invariant every at in base..goals.size { goals[at] is :check(_) }
 
     // Whoever meets the blamed goals meets no option tried so far, and so meets the opposites that
     // were recorded for them.
@@ -109,7 +133,10 @@ fn try_each(
       }
     }
 
+    spec opposites = goals[base..]
+    proof a_part_uses_depth(old goals, parent, opposites, option)
     goals.push(option)
+    prove goals == old goals + opposites + [option]
     outcome = solve(facts, edit goals, edit candidate)
     goals.truncate(goals.size - 1)
 
@@ -145,6 +172,9 @@ fn change_answer(facts: [Fact], goals: [Item], fact: Size, edit candidate: List<
   proved require is_possible(facts, candidate)
   claim is_possible(facts, candidate)
   claim if result is :blocked(blamed) { cannot_all_be_met(facts, goals, blamed) }
+  claim if result is :found and not settles(goals, fact, old candidate) {
+    conditions_missed(goals, candidate) < conditions_missed(goals, old candidate)
+  }
 
   // Going on from the current answer saves passing again over all those that were ruled out before.
   if answer_from(facts, goals, fact, candidate[fact] + 1, edit candidate) is :found {
@@ -166,6 +196,13 @@ fn answer_from(
   claim is_possible(facts, candidate)
   claim if result is :blocked(blamed) and start == facts[fact].low {
     cannot_all_be_met(facts, goals, blamed)
+  }
+
+  claim if result is :found {
+    settles(goals, fact, candidate)
+      and candidate == (old candidate).with_item_at(fact, candidate[fact])
+  } else {
+    candidate == old candidate
   }
 
   var answer = start, blamed = Set<Int>()
@@ -198,6 +235,10 @@ fn answer_from(
 fn next_answer(goal: Item, fact: Size, answer: Int) -> Int {
   require answer <= scale_end
   claim result >= answer
+  claim if result == answer and goal is :check(condition) and condition.fact == fact {
+    passes(condition.test, answer)
+  }
+
   claim every applicant: List<Int> {
     if fact < applicant.size and answer <= applicant[fact] < result { not meets(goal, applicant) }
   }
@@ -218,6 +259,9 @@ fn next_answer(goal: Item, fact: Size, answer: Int) -> Int {
 // Returns the position of the missed part that has the fewest ways left to be met. Which part it
 // is only affects speed.
 fn hardest_missed(parts: [Item], goals: [Item], candidate: [Int]) -> Size {
+  proved require any part in parts { not meets(part, candidate) }
+  claim result < parts.size and not meets(parts[result], candidate)
+
   var is_settled = List.filled(candidate.size, false)
   for goal in goals {
     if goal is :check(condition) { is_settled[condition.fact] = true }

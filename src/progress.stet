@@ -1,0 +1,85 @@
+// Says why the search ends. This is all proof, and none of it runs.
+//
+// The search only goes deeper by adding a part of some goal, and never one that's already above
+// that goal on the stack. That uses up the part, and gives back only what's inside it.
+import ./checklist { Item, parts_of }
+
+// Counts the groups and conditions inside an item, at any depth.
+pub spec fn inner_size(item: Item) -> Int {
+  claim result >= 0
+
+  match item {
+    :check(_) => 0
+    :all(parts) | :any(parts) => parts.sum(part => 1 + inner_size(part))
+  }
+}
+
+spec fn unused_size(part: Item, later: [Item]) -> Int {
+  if later.has(part) { 0 } else { 1 + inner_size(part) }
+}
+
+// Measures the parts of a goal that aren't among the later goals.
+spec fn unused(goal: Item, later: [Item]) -> Int {
+  claim 0 <= result <= inner_size(goal)
+
+  parts_of(goal).sum(part => unused_size(part, later))
+}
+
+// The search can't go deeper than this from a stack of goals.
+pub spec fn depth_left(goals: [Item]) -> Int {
+  claim 0 <= result <= goals.sum(goal => inner_size(goal))
+
+  if goals.size == 0 { 0 } else { unused(goals[0], goals[1..]) + depth_left(goals[1..]) }
+}
+
+pub spec fn is_unused_part(part: Item, goals: [Item], parent: Int) -> Bool {
+  0 <= parent < goals.size
+    and parts_of(goals[parent]).has(part)
+    and not goals[parent + 1..].has(part)
+}
+
+// Adding an unused part leaves less depth, even if some conditions are added before it.
+pub proof fn a_part_uses_depth(goals: [Item], parent: Int, conditions: [Item], part: Item) {
+  require is_unused_part(part, goals, parent)
+  require every condition in conditions { condition is :check(_) }
+  claim depth_left(goals + conditions + [part]) < depth_left(goals)
+
+  prove conditions.sum(goal => inner_size(goal)) == 0
+  prove goals + conditions + [part] == goals + (conditions + [part])
+
+  depth_after(goals, conditions + [part], parent, part)
+}
+
+proof fn depth_after(goals: [Item], more: [Item], parent: Int, part: Item) {
+  require more.has(part)
+  claim depth_left(goals + more) <= depth_left(goals) + depth_left(more)
+  claim if is_unused_part(part, goals, parent) {
+    depth_left(goals + more) < depth_left(goals) + depth_left(more) - inner_size(part)
+  }
+
+  if goals.size > 0 {
+    prove (goals + more)[1..] == goals[1..] + more
+    depth_after(goals[1..], more, parent - 1, part)
+    unused_after(goals[0], goals[1..], more, part)
+  }
+}
+
+proof fn unused_after(goal: Item, later: [Item], more: [Item], part: Item) {
+  require more.has(part)
+  claim unused(goal, later + more) <= unused(goal, later)
+  claim if parts_of(goal).has(part) and not later.has(part) {
+    unused(goal, later + more) < unused(goal, later) - inner_size(part)
+  }
+
+  parts = parts_of(goal)
+  sum_le(parts, each => unused_size(each, later + more), each => unused_size(each, later))
+  if parts.find_where(each => each == part) is some(at) {
+    sum_without(parts, at, each => unused_size(each, later))
+    sum_without(parts, at, each => unused_size(each, later + more))
+    sum_le(
+      parts.without(at),
+      each => unused_size(each, later + more),
+      each => unused_size(each, later),
+    )
+  }
+}
