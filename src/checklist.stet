@@ -1,5 +1,5 @@
 // Turns a rule into a checklist, which has no negated groups for a student to untangle.
-import ./rules { Condition, Rule, admits, holds }
+import ./rules { Condition, Rule, admits, holds, states }
 
 pub type Item = check(Condition) | all(List<Item>) | any(List<Item>)
 
@@ -12,6 +12,13 @@ pub spec fn meets(item: Item, applicant: [Int]) -> Bool {
   }
 }
 
+pub spec fn includes(item: Item, condition: Condition) -> Bool {
+  match item {
+    :check(own) => own == condition
+    :all(parts) | :any(parts) => any part in parts { includes(part, condition) }
+  }
+}
+
 pub spec fn parts_of(item: Item) -> [Item] {
   match item {
     :check(_) => []
@@ -21,6 +28,8 @@ pub spec fn parts_of(item: Item) -> [Item] {
 
 // Lists the item's conditions in order.
 pub fn Item.conditions(self) -> List<Condition> {
+  claim every condition: Condition { result.has(condition) == includes(self, condition) }
+
   match self {
     :check(condition) => [condition]
     :all(parts) | :any(parts) => parts.flat_map(part => part.conditions())
@@ -31,6 +40,11 @@ pub fn of(rule: Rule) -> Item {
   // The checklist admits exactly the same applicants as the rule.
   claim every applicant: List<Int> { meets(result, applicant) == admits(rule, applicant) }
 
+  // It has each of the rule's conditions, with its place, and no others.
+  claim every condition: Condition {
+    includes(result, condition) == states(rule, condition, is_negated: false)
+  }
+
   translate(rule, is_negated: false)
 }
 
@@ -38,6 +52,10 @@ pub fn of(rule: Rule) -> Item {
 fn translate(rule: Rule, is_negated: Bool) -> Item {
   claim every applicant: List<Int> {
     meets(result, applicant) == (admits(rule, applicant) != is_negated)
+  }
+
+  claim every condition: Condition {
+    includes(result, condition) == states(rule, condition, is_negated)
   }
 
   match rule {
@@ -63,6 +81,12 @@ fn translate_each(parts: [Rule], is_negated: Bool) -> List<Item> {
     }
   }
 
+  claim every condition: Condition {
+    every at in 0..parts.size {
+      includes(result[at], condition) == states(parts[at], condition, is_negated)
+    }
+  }
+
   parts.map(part => translate(part, is_negated))
 }
 
@@ -71,6 +95,10 @@ fn translate_each(parts: [Rule], is_negated: Bool) -> List<Item> {
 pub fn all_of(items: [Item]) -> Item {
   claim every applicant: List<Int> {
     meets(result, applicant) == every item in items { meets(item, applicant) }
+  }
+
+  claim every condition: Condition {
+    includes(result, condition) == any item in items { includes(item, condition) }
   }
 
   var parts = List<Item>()
@@ -85,6 +113,10 @@ pub fn all_of(items: [Item]) -> Item {
 pub fn any_of(items: [Item]) -> Item {
   claim every applicant: List<Int> {
     meets(result, applicant) == any item in items { meets(item, applicant) }
+  }
+
+  claim every condition: Condition {
+    includes(result, condition) == any item in items { includes(item, condition) }
   }
 
   var parts = List<Item>()

@@ -81,6 +81,15 @@ pub spec fn admits(rule: Rule, applicant: [Int]) -> Bool {
   }
 }
 
+// The rule has this condition, once those under an odd number of `not`s are turned around.
+pub spec fn states(rule: Rule, condition: Condition, is_negated: Bool) -> Bool {
+  match rule {
+    :condition(written) => condition == if is_negated { written.opposite() } else { written }
+    :all(parts) | :any(parts) => any part in parts { states(part, condition, is_negated) }
+    :negated(inner) => states(inner, condition, not is_negated)
+  }
+}
+
 table opposite_comparison(comparison: Comparison) -> Comparison {
   :less     => :at_least
   :at_most  => :more
@@ -102,4 +111,8 @@ fn Test.opposite(self) -> Test {
   }
 }
 
-pub fn Condition.opposite(self) -> Condition { Condition { ..self, test: @test.opposite() } }
+pub fn Condition.opposite(self) -> Condition {
+  claim result.fact == @fact and result.place == @place
+
+  Condition { ..self, test: @test.opposite() }
+}
