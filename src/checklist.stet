@@ -1,5 +1,5 @@
 // Turns a rule into a checklist, which has no negated groups for a student to untangle.
-import ./rules { Condition, Rule, admits, holds, states }
+import ./rules { Condition, Place, Rule, admits, holds, states }
 
 pub type Item = check(Condition) | all(List<Item>) | any(List<Item>)
 
@@ -9,6 +9,15 @@ pub spec fn meets(item: Item, applicant: [Int]) -> Bool {
     :check(condition) => holds(condition, applicant)
     :all(parts) => every part in parts { meets(part, applicant) }
     :any(parts) => any part in parts { meets(part, applicant) }
+  }
+}
+
+// Only the conditions at the `required` places are tested. The others are waived, and count as met.
+pub spec fn meets_only(item: Item, required: Set<Place>, applicant: [Int]) -> Bool {
+  match item {
+    :check(condition) => holds(condition, applicant) or not required.has(condition.place)
+    :all(parts) => every part in parts { meets_only(part, required, applicant) }
+    :any(parts) => any part in parts { meets_only(part, required, applicant) }
   }
 }
 
@@ -101,6 +110,13 @@ pub fn all_of(items: [Item]) -> Item {
     includes(result, condition) == any item in items { includes(item, condition) }
   }
 
+  claim every required: Set<Place> {
+    every applicant: List<Int> {
+      meets_only(result, required, applicant)
+        == every item in items { meets_only(item, required, applicant) }
+    }
+  }
+
   var parts = List<Item>()
   for item in items {
     if item is :all(inner) { parts.extend(inner) } else { parts.push(item) }
@@ -119,11 +135,25 @@ pub fn any_of(items: [Item]) -> Item {
     includes(result, condition) == any item in items { includes(item, condition) }
   }
 
+  claim every required: Set<Place> {
+    every applicant: List<Int> {
+      meets_only(result, required, applicant)
+        == any item in items { meets_only(item, required, applicant) }
+    }
+  }
+
   var parts = List<Item>()
   for at, item in items {
     invariant every applicant: List<Int> {
       (any part in parts { meets(part, applicant) })
         == (any done in items[..at] { meets(done, applicant) })
+    }
+
+    invariant every required: Set<Place> {
+      every applicant: List<Int> {
+        (any part in parts { meets_only(part, required, applicant) })
+          == (any done in items[..at] { meets_only(done, required, applicant) })
+      }
     }
 
     if item is :any(inner) { parts.extend(inner) } else { parts.push(item) }

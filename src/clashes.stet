@@ -3,22 +3,53 @@
 // A clash is what's left of the item when the others are waived. It keeps its groups, since a
 // condition may clash with each of several alternatives. Nobody can meet it, but someone could if
 // any one more of its conditions were waived.
-import ./checklist { Item, all_of, any_of }
-import ./rules { Fact, Place, is_possible }
+import ./blame { cites, covers, explains }
+import ./checklist { Item, all_of, any_of, includes, meets, meets_only }
+import ./rules { Condition, Fact, Place, is_possible }
 import ./search { can_be_met, is_impossible }
+
+// `rest` is what's left of the item when some of its conditions are waived.
+spec fn is_left_of(rest: Item, item: Item) -> Bool {
+  (every condition: Condition {
+    if includes(rest, condition) { includes(item, condition) }
+  })
+    and every required: Set<Place> {
+      every applicant: List<Int> {
+        if meets_only(item, required, applicant) {
+          meets_only(rest, required, applicant)
+        } else {
+          not meets_only(rest, required, applicant)
+            or any place in required { not cites(rest, place) }
+        }
+      }
+    }
+}
+
+// Someone can meet the item whenever the condition at this place is waived.
+spec fn hinges_on(facts: [Fact], item: Item, place: Place) -> Bool {
+  every required: Set<Place> {
+    required.has(place) or any applicant: List<Int> {
+      is_possible(facts, applicant) and meets_only(item, required, applicant)
+    }
+  }
+}
 
 // Returns clashes that share no condition, until someone could meet the rest of the item.
 pub fn find(facts: [Fact], item: Item, edit candidate: List<Int>) -> List<Item> {
   proved require is_possible(facts, candidate)
   claim is_possible(facts, candidate)
   claim result.is_empty() == not is_impossible(facts, item)
-  claim every clash in result { is_impossible(facts, clash) }
+  claim every clash in result { explains(facts, clash, [item]) }
 
   var found = List<Item>(), rest = item
   while not can_be_met(facts, rest, edit candidate) {
     invariant if found.is_empty() { rest == item } else { is_impossible(facts, item) }
+    invariant is_left_of(rest, item)
+    invariant every clash in found { explains(facts, clash, [item]) }
 
     clash = narrowed(facts, rest, places_in(rest), edit candidate)
+    prove is_left_of(clash, item)
+    proof narrowest_explains(facts, clash, item)
     rest = waived(rest, Set.of(places_in(clash)))
     found.push(clash)
   }
@@ -31,27 +62,91 @@ pub fn find(facts: [Fact], item: Item, edit candidate: List<Int>) -> List<Item> 
 fn narrowed(facts: [Fact], take item: Item, suspects: [Place], edit candidate: List<Int>) -> Item {
   proved require is_possible(facts, candidate) and is_impossible(facts, item)
   claim is_possible(facts, candidate) and is_impossible(facts, result)
+  claim is_left_of(result, item)
+  claim every place in suspects {
+    if cites(result, place) { hinges_on(facts, result, place) }
+  }
 
   rest = waived(item, Set.of(suspects))
   if not can_be_met(facts, rest, edit candidate) { return rest }
-  if suspects.size <= 1 { return item }
+  if suspects.size <= 1 {
+    prove every required: Set<Place> { meets_only(rest, required, candidate) } by {
+      waiving_only_helps(rest, required, candidate)
+    }
+
+    return item
+  }
 
   half = suspects.size / 2
   partly = narrowed(facts, item, suspects[..half], edit candidate)
   narrowed(facts, partly, suspects[half..], edit candidate)
 }
 
+spec fn leaves_out(rest: Item, item: Item, places: Set<Place>) -> Bool {
+  every condition: Condition {
+    if includes(rest, condition) {
+      includes(item, condition) and not places.has(condition.place)
+    }
+  }
+}
+
 // Returns what's still required once the conditions at these places count as met. If nothing is,
 // that's an empty `:all`.
 fn waived(item: Item, places: Set<Place>) -> Item {
+  claim leaves_out(result, item, places)
+  claim every required: Set<Place> {
+    every applicant: List<Int> {
+      if meets_only(item, required, applicant) {
+        meets_only(result, required, applicant)
+      } else {
+        not meets_only(result, required, applicant) or any place in required { places.has(place) }
+      }
+    }
+  }
+
   match item {
     :check(condition) => if places.has(condition.place) { :all([]) } else { item }
-    :all(parts) => all_of(parts.map(part => waived(part, places)))
+    :all(parts) => {
+      left = parts.map(part => waived(part, places))
+      prove every each in left { leaves_out(each, item, places) }
+      all_of(left)
+    }
     :any(parts) => {
       options = parts.map(part => waived(part, places))
+      prove every option in options { leaves_out(option, item, places) }
       if options.any(option => option is :all([])) { :all([]) } else { any_of(options) }
     }
   }
 }
 
-fn places_in(item: Item) -> List<Place> { item.conditions().map(condition => condition.place) }
+fn places_in(item: Item) -> List<Place> {
+  claim every place: Place { result.has(place) == cites(item, place) }
+
+  item.conditions().map(condition => condition.place)
+}
+
+proof fn waiving_only_helps(item: Item, required: Set<Place>, applicant: [Int]) {
+  claim if meets(item, applicant) { meets_only(item, required, applicant) }
+  claim if covers(required, item) and meets_only(item, required, applicant) {
+    meets(item, applicant)
+  }
+}
+
+proof fn narrowest_explains(facts: [Fact], clash: Item, item: Item) {
+  require is_impossible(facts, clash) and is_left_of(clash, item)
+  require every place: Place {
+    if cites(clash, place) { hinges_on(facts, clash, place) }
+  }
+
+  claim explains(facts, clash, [item])
+
+  prove every required: Set<Place> {
+    every applicant: List<Int> {
+      if covers(required, clash) and meets_only(clash, required, applicant) {
+        meets(clash, applicant)
+      }
+    }
+  } by {
+    waiving_only_helps(clash, required, applicant)
+  }
+}

@@ -1,4 +1,5 @@
 // Finds what nobody could meet in an award: the whole of it, or else some of its alternatives.
+import ./blame { explains }
 import ./checklist { Item, all_of, meets }
 import ./clashes
 import ./rules { Fact, Rule, admits, is_possible }
@@ -24,6 +25,11 @@ pub fn of(facts: [Fact], rule: Rule) -> Verdict {
   claim if result is :impossible(found) { are_real(facts, found) }
   claim if result is :possible(dead_ends) {
     every dead in dead_ends { are_real(facts, dead.clashes) }
+  }
+
+  // Each of an impossible award's clashes has conditions of its own that rule it out, and no spare.
+  claim if result is :impossible(found) {
+    every clash in found { explains(facts, clash, [checklist.of(rule)]) }
   }
 
   item = checklist.of(rule)

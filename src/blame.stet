@@ -1,0 +1,45 @@
+// What it means for a warning to be right. This is all for claims, and none of it runs.
+import ./checklist { Item, includes, meets_only }
+import ./rules { Condition, Fact, Place, is_possible }
+import ./search { is_impossible }
+
+pub spec fn cites(item: Item, place: Place) -> Bool {
+  any condition: Condition { includes(item, condition) and condition.place == place }
+}
+
+// No possible applicant meets all of the items, even if only the `required` conditions are tested.
+pub spec fn are_ruled_out(facts: [Fact], items: [Item], required: Set<Place>) -> Bool {
+  every applicant: List<Int> {
+    if is_possible(facts, applicant) {
+      any item in items { not meets_only(item, required, applicant) }
+    }
+  }
+}
+
+spec fn is_made_from(clash: Item, items: [Item]) -> Bool {
+  every condition: Condition {
+    if includes(clash, condition) {
+      any item in items { includes(item, condition) }
+    }
+  }
+}
+
+// The clash's conditions rule the items out with no help from any others, and no fewer of them do.
+spec fn is_just_enough(facts: [Fact], clash: Item, items: [Item]) -> Bool {
+  every required: Set<Place> {
+    if every place in required { cites(clash, place) } {
+      are_ruled_out(facts, items, required) == covers(required, clash)
+    }
+  }
+}
+
+pub spec fn covers(places: Set<Place>, item: Item) -> Bool {
+  every condition: Condition {
+    if includes(item, condition) { places.has(condition.place) }
+  }
+}
+
+// The clash shows why nobody can meet all of the items.
+pub spec fn explains(facts: [Fact], clash: Item, items: [Item]) -> Bool {
+  is_impossible(facts, clash) and is_made_from(clash, items) and is_just_enough(facts, clash, items)
+}
