@@ -1,5 +1,5 @@
 // What it means for a warning to be right. This is all for claims, and none of it runs.
-import ./checklist { Item, includes, meets_only }
+import ./checklist { Item, includes, meets, meets_only, parts_of }
 import ./rules { Condition, Fact, Place, is_possible }
 import ./search { is_impossible }
 
@@ -10,9 +10,7 @@ pub spec fn cites(item: Item, place: Place) -> Bool {
 // No possible applicant meets all of the items, even if only the `required` conditions are tested.
 pub spec fn are_ruled_out(facts: [Fact], items: [Item], required: Set<Place>) -> Bool {
   every applicant: List<Int> {
-    if is_possible(facts, applicant) {
-      any item in items { not meets_only(item, required, applicant) }
-    }
+    if is_possible(facts, applicant) { not meets_all_only(items, required, applicant) }
   }
 }
 
@@ -42,4 +40,31 @@ pub spec fn covers(places: Set<Place>, item: Item) -> Bool {
 // The clash shows why nobody can meet all of the items.
 pub spec fn explains(facts: [Fact], clash: Item, items: [Item]) -> Bool {
   is_impossible(facts, clash) and is_made_from(clash, items) and is_just_enough(facts, clash, items)
+}
+
+pub spec fn all_explain(facts: [Fact], clashes: [Item], items: [Item]) -> Bool {
+  clashes.size > 0 and every clash in clashes { explains(facts, clash, items) }
+}
+
+// A route goes from a whole checklist down to an item, through each group that's around that item.
+// To qualify by the item is to meet everything on its route.
+pub spec fn is_route(route: [Item], whole: Item) -> Bool {
+  route.size > 0
+    and route[0] == whole
+    and every at in 1..route.size { parts_of(route[at - 1]).has(route[at]) }
+}
+
+pub spec fn meets_all(items: [Item], applicant: [Int]) -> Bool {
+  every item in items { meets(item, applicant) }
+}
+
+pub spec fn meets_all_only(items: [Item], required: Set<Place>, applicant: [Int]) -> Bool {
+  every item in items { meets_only(item, required, applicant) }
+}
+
+// Nobody can qualify by this route.
+pub spec fn is_closed(facts: [Fact], route: [Item]) -> Bool {
+  every applicant: List<Int> {
+    if is_possible(facts, applicant) { not meets_all(route, applicant) }
+  }
 }
