@@ -34,6 +34,17 @@ spec fn hinges_on(facts: [Fact], item: Item, place: Place) -> Bool {
   }
 }
 
+spec fn conditions_of(item: Item) -> [Condition] {
+  claim every condition: Condition {
+    if includes(item, condition) { result.has(condition) }
+  }
+
+  match item {
+    :check(condition) => [condition]
+    :all(parts) | :any(parts) => parts.flat_map(part => conditions_of(part))
+  }
+}
+
 // Returns clashes that share no condition, until someone could meet the rest of the item.
 pub fn find(facts: [Fact], item: Item, edit candidate: List<Int>) -> List<Item> {
   proved require is_possible(facts, candidate)
@@ -41,8 +52,10 @@ pub fn find(facts: [Fact], item: Item, edit candidate: List<Int>) -> List<Item> 
   claim result.is_empty() == not is_impossible(facts, item)
   claim every clash in result { explains(facts, clash, [item]) }
 
+  spec conditions = conditions_of(item)
   var found = List<Item>(), rest = item
   while not can_be_met(facts, rest, edit candidate) {
+    decreases conditions.count(condition => includes(rest, condition))
     invariant if found.is_empty() { rest == item } else { is_impossible(facts, item) }
     invariant is_left_of(rest, item)
     invariant every clash in found { explains(facts, clash, [item]) }
@@ -50,8 +63,13 @@ pub fn find(facts: [Fact], item: Item, edit candidate: List<Int>) -> List<Item> 
     clash = narrowed(facts, rest, places_in(rest), edit candidate)
     prove is_left_of(clash, item)
     proof narrowest_explains(facts, clash, item)
-    rest = waived(rest, Set.of(places_in(clash)))
+    places = places_in(clash)
     found.push(clash)
+
+    // A group with no alternatives stays impossible whatever is waived. A file can't write one.
+    if places.is_empty() { break }
+    prove cites(rest, places[0])
+    rest = waived(rest, Set.of(places))
   }
 
   found
@@ -66,6 +84,8 @@ fn narrowed(facts: [Fact], take item: Item, suspects: [Place], edit candidate: L
   claim every place in suspects {
     if cites(result, place) { hinges_on(facts, result, place) }
   }
+
+  decreases suspects.size
 
   rest = waived(item, Set.of(suspects))
   if not can_be_met(facts, rest, edit candidate) { return rest }

@@ -33,3 +33,8 @@ test "separate clashes are all found" {
   expect clashing_lines(["gpa > 3", "and veteran", "and not (gpa >= 2", "or veteran)"]).sorted()
     == [[1, 3], [2, 4]]
 }
+
+test "a group with no alternatives is one clash, and isn't found again forever" {
+  var candidate = List<Int>()
+  expect find([], :any([]), edit candidate) == [:any([])]
+}

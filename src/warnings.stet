@@ -8,6 +8,8 @@ import ./wording
 pub data Warning { place: Place, message: Text }
 
 pub fn about(facts: [Fact], award: Award) -> List<Warning> {
+  claim terminates
+
   match review.of(facts, award.rule) {
     :impossible(clashes) => {
       message = "nobody can qualify for \"{award.title}\"{explained(facts, clashes)}"

@@ -5,6 +5,8 @@ import ./rules { Award, Comparison, Condition, Fact, RuleFile }
 
 // Returns the checklists of all the file's awards, with a blank line between each two.
 pub fn checklists(file: RuleFile) -> Text {
+  claim terminates
+
   file.awards.map(award => award_checklist(file.facts, award)).join("\n")
 }
 
