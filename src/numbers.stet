@@ -1,5 +1,8 @@
 // Reads a number, and finds its point on a fact's scale. See `rules.Point`.
+part proofs/numbers
+
 import ./rules { Number, Point }
+import ./scale { digits_value, is_at, meaning }
 
 pub table Problem | message: Str {
   malformed       | "isn't a number; write one like 18, -2, 3.5 or 40,000"
@@ -12,6 +15,10 @@ const max_whole_digits = 12
 const max_places = 6
 
 pub fn read(written: Str, is_whole: Bool) -> Number {
+  claim if succeeds {
+    result.written == written and is_at(meaning(written), result.point, is_whole)
+  }
+
   (before, after) = written.trim_prefix("-").cut('.')
   digits = before.replace(",", "")
   places = after else "0"
@@ -25,6 +32,24 @@ pub fn read(written: Str, is_whole: Bool) -> Number {
   whole = value_of(digits)
   millionths = value_of(places.pad_end(max_places, '0'))
   if is_whole and millionths != 0 { fail Problem.not_whole }
+
+  proof {
+    commas_are_skipped(before)
+    plain_digits(digits)
+    plain_digits(places)
+    pow10_grows(digits.size, max_whole_digits)
+    zeros_multiply(places, max_places - places.size)
+    plain_digits(places.bytes + repeated_byte('0', max_places - places.size))
+  }
+
+  prove places.char_count() == places.size
+  prove whole == digits_value(before) and 0 <= whole < 1_000_000_000_000
+  prove millionths == digits_value(places) * pow10(max_places - places.size)
+  prove 0 <= millionths < 1_000_000 by { cases places.size }
+  prove millionths * pow10(places.size) == digits_value(places) * 1_000_000 by { cases places.size }
+  proof meaning_of_parts(written, before, places)
+  prove (whole * 1_000_000 + millionths) * meaning(written).bottom
+    == digits_value(written) * 1_000_000
 
   distance = if is_whole { whole } else { 2 * (whole * 1_000_000 + millionths) }
   Number { point: Point(if written.starts_with("-") { -distance } else { distance }), written }

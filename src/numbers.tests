@@ -27,3 +27,23 @@ test "anything else is refused" {
   expect point("1,000,000,000,000") fails :too_large
   expect point("0.0000001") fails :too_precise
 }
+
+type Whole = Int where 0 <= it <= 999_999_999_999
+type Millionths = Int where 0 <= it <= 999_999
+
+// The claim on `read` would still hold if it refused a good number.
+test "every number within the limits is accepted" (
+  whole: Whole,
+  millionths: Millionths,
+  is_negative: Bool,
+) {
+  (sign, factor) = if is_negative { ("-", -1) } else { ("", 1) }
+  for start in ["{sign}{whole}", "{sign}{whole.with_commas()}"] {
+    expect read(start, is_whole: true).point == factor * whole
+    for places in 1..=6 {
+      kept = millionths - millionths % 10.pow(6 - places)
+      expect point("{start}.{millionths.zero_pad(6)[..places]}")
+        == factor * 2 * (whole * 1_000_000 + kept)
+    }
+  }
+}

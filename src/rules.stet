@@ -10,6 +10,7 @@ pub data Place { line: Int, column: Int }
 // - A choice is its position in the fact's list, and `other` comes after the last.
 // - No is 0, and yes is 1.
 // The scale's two ends lie beyond any number that a file can write, and stand for all such numbers.
+// scale.stet proves that this loses nothing.
 pub type Point = Int where -scale_end <= it <= scale_end
 
 pub const scale_end = 2_000_000_000_000_000_000
