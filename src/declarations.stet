@@ -3,6 +3,7 @@ import unicode
 import ./reader { Reader }
 import ./rules { ChoiceFact, Fact, NumberFact, YesNoFact, scale_end }
 import ./tokens { Mistake, Token }
+import ./well_formed { has_declared_answers }
 
 const keywords: List<Text> = ["fact", "award", "and", "or", "not", "in"]
 
@@ -11,6 +12,7 @@ pub type Declarations {
   positions: Map<Text, Size> = Map(),
   wordings: Distinct = Distinct(),
 }
+  claim every fact in @facts { has_declared_answers(fact) }
 
 // Texts that a student has to be able to tell apart, with the line that has each.
 pub type Distinct { lines: Map<Text, Int> }
@@ -41,6 +43,8 @@ pub fn Declarations.find(self, name: Token) -> Size {
 
 // Parses what follows the word `fact`.
 pub fn Declarations.parse_fact(edit self, edit input: Reader) {
+  claim (old @facts).is_prefix_of(@facts)
+
   name = input.token(:word, "a name for the fact")
   if is_keyword(name) {
     fail name.mistake("`{name.text}` is a keyword, so it can't name a fact")

@@ -3,16 +3,32 @@ import ./declarations { Declarations, Distinct, is_keyword }
 import ./reader { Reader }
 import ./rules { Award, Comparison, Condition, Fact, Rule, RuleFile, Test }
 import ./tokens { Mistake }
+import ./well_formed { has_declared_answers, is_well_formed, later_facts_do_no_harm, suits }
 
 // Everything that walks a rule is recursive, so deeper nesting is refused here, with its place.
 const max_nesting = 200
 
 pub fn parse(text: Str) -> RuleFile {
+  // Each fact has just the answers that it was declared with, and each condition is on its scale.
+  claim if succeeds {
+    every fact in result.facts { has_declared_answers(fact) }
+  }
+
+  claim if succeeds {
+    every award in result.awards { is_well_formed(award.rule, result.facts) }
+  }
+
   var input = Reader(text), declared = Declarations(), titles = Distinct(), awards = List<Award>()
   while not input.is_at_end() {
+    invariant every award in awards { is_well_formed(award.rule, declared.facts) }
+
     place = input.place()
     if input.eat("fact") {
+      spec earlier = declared.facts
       declared.parse_fact(edit input)
+      prove every award in awards { is_well_formed(award.rule, declared.facts) } by {
+        later_facts_do_no_harm(award.rule, earlier, declared.facts)
+      }
     } else if input.eat("award") {
       title = titles.read(edit input, "the award's title")
       awards.push(Award { title, place, rule: parse_group(edit input, declared, "\{", "}", 0) })
@@ -35,6 +51,8 @@ fn parse_group(
   close: Str,
   depth: Int,
 ) -> Rule {
+  claim if succeeds { is_well_formed(result, declared.facts) }
+
   opened = input.place()
   input.demand(open)
   var terms: List<Rule> = [parse_term(edit input, declared, depth)]
@@ -56,6 +74,8 @@ fn parse_group(
 }
 
 fn parse_term(edit input: Reader, declared: Declarations, depth: Int) -> Rule {
+  claim if succeeds { is_well_formed(result, declared.facts) }
+
   if depth > max_nesting {
     fail input.peek().mistake("this is inside more than {max_nesting} levels of `(` and `not`")
   }
@@ -78,6 +98,8 @@ fn parse_term(edit input: Reader, declared: Declarations, depth: Int) -> Rule {
 
 // Parses what follows a fact's name in a condition.
 fn parse_test(edit input: Reader, fact: Fact) -> Test {
+  claim if succeeds { suits(result, fact.kind) }
+
   match fact.kind {
     :number(number) => {
       comparison = next_comparison(input)
