@@ -44,6 +44,7 @@ pub fn Declarations.find(self, name: Token) -> Size {
 // Parses what follows the word `fact`.
 pub fn Declarations.parse_fact(edit self, edit input: Reader) {
   claim (old @facts).is_prefix_of(@facts)
+  claim input.tokens_left() <= (old input).tokens_left()
 
   name = input.token(:word, "a name for the fact")
   if is_keyword(name) {

@@ -18,8 +18,11 @@ pub fn parse(text: Str) -> RuleFile {
     every award in result.awards { is_well_formed(award.rule, result.facts) }
   }
 
+  claim terminates
+
   var input = Reader(text), declared = Declarations(), titles = Distinct(), awards = List<Award>()
   while not input.is_at_end() {
+    decreases input.tokens_left()
     invariant every award in awards { is_well_formed(award.rule, declared.facts) }
 
     place = input.place()
@@ -52,12 +55,17 @@ fn parse_group(
   depth: Int,
 ) -> Rule {
   claim if succeeds { is_well_formed(result, declared.facts) }
+  claim input.tokens_left() <= (old input).tokens_left()
+  decreases (input.tokens_left(), 0)
 
   opened = input.place()
   input.demand(open)
   var terms: List<Rule> = [parse_term(edit input, declared, depth)]
   is_any = input.sees("or")
   while input.eat(if is_any { "or" } else { "and" }) {
+    decreases input.tokens_left()
+    invariant input.tokens_left() < (old input).tokens_left()
+
     terms.push(parse_term(edit input, declared, depth))
   }
 
@@ -75,6 +83,8 @@ fn parse_group(
 
 fn parse_term(edit input: Reader, declared: Declarations, depth: Int) -> Rule {
   claim if succeeds { is_well_formed(result, declared.facts) }
+  claim input.tokens_left() <= (old input).tokens_left()
+  decreases (input.tokens_left(), 1)
 
   if depth > max_nesting {
     fail input.peek().mistake("this is inside more than {max_nesting} levels of `(` and `not`")
@@ -99,6 +109,7 @@ fn parse_term(edit input: Reader, declared: Declarations, depth: Int) -> Rule {
 // Parses what follows a fact's name in a condition.
 fn parse_test(edit input: Reader, fact: Fact) -> Test {
   claim if succeeds { suits(result, fact.kind) }
+  claim input.tokens_left() <= (old input).tokens_left()
 
   match fact.kind {
     :number(number) => {

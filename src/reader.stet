@@ -8,6 +8,8 @@ pub type Reader { tokens: List<Token>, at: Size = 0 }
 
 pub fn Reader.new(text: Str) -> Reader { Reader { tokens: tokens.split(text) } }
 
+pub spec fn Reader.tokens_left(self) -> Int { max(@tokens.size - @at, 0) }
+
 pub fn Reader.peek(self) -> read Token { @tokens[@at] }
 
 pub fn Reader.place(self) -> Place { @peek().place }
