@@ -1,3 +1,6 @@
+import ./model
+import ./rules { Place }
+
 const declared_facts = """
   fact age "Your age": whole number
   fact field "Your field": one of "Art", "Law", other
@@ -83,4 +86,22 @@ test "nesting has a limit" {
     == "5:202: this is inside more than 200 levels of `(` and `not`"
   expect mistake_in("not ".repeat(5000))
     == "5:805: this is inside more than 200 levels of `(` and `not`"
+}
+
+test "a mistake is pointed at, however deep in a rule it is" (seed: u64, position: u16) {
+  for world in model.worlds(seed) {
+    var lines = world.file().lines().map(line => Text(line))
+    line = model.first_line + Int(position) % world.formula.source().lines().size
+    good = copy lines[line - 1]
+    name_at = good.find_or_end('f')
+    for stray in ["undeclared_", "and ", ") ", "} ", "7 ", "\"Art\" ", "$"] {
+      lines[line - 1] = "{good[..name_at]}{stray}{good[name_at..]}"
+      expect place_of_mistake(lines.join("\n")) == Place { line, column: name_at + 1 }
+    }
+  }
+}
+
+fn place_of_mistake(text: Str) -> Place? {
+  _ = parse(text) catch mistake { return mistake.place }
+  none
 }

@@ -90,3 +90,24 @@ test "each printed clash is impossible, is to blame, and has no spare condition"
     }
   }
 }
+
+test "a clash cites each condition where the file has it, in the checklist's words" (seed: u64) {
+  for world in model.worlds(seed) {
+    text = world.file()
+    printed = wording.checklists(parser.parse(text))
+    sentences = printed.lines().filter_map(line => line.cut_text("[ ] Fact ").1)
+
+    // A condition starts at its fact's name, which has the first `f` on its line.
+    var citations = List<Text>()
+    for at, line in world.formula.source().lines() {
+      column = line.find_or_end('f') + 1
+      citations.push("{sentences[at]} (line {model.first_line + at}, column {column})")
+    }
+
+    for warning in warnings_in(text) {
+      for line in warning.message.lines() {
+        if line.cut_text("- Fact ").1 is some(citation) { expect citations.has(citation) }
+      }
+    }
+  }
+}
