@@ -8,6 +8,9 @@ import ./wording
 pub data Warning { place: Place, message: Text }
 
 pub fn about(facts: [Fact], award: Award) -> List<Warning> {
+  // Each finding gets one warning.
+  claim result.size
+    == if review.of(facts, award.rule) is :possible(dead_ends) { dead_ends.size } else { 1 }
   claim terminates
 
   match review.of(facts, award.rule) {
