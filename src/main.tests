@@ -93,6 +93,20 @@ test "a mistake in a later award is pointed at, and no checklist is printed" wit
   })
 }
 
+test "a mistake in a very long line still has its place" with scenarios {
+  with_file(" ".repeat(200) + "$", () => {
+    expect run_command("in")
+      == CommandResult { exit_code: 1, stderr: "in:1:201: error: unexpected `$`\n" }
+  })
+}
+
+test "a second file is refused, and isn't silently left out" with scenarios {
+  with_file(nursing, () => {
+    run = run_command("in in")
+    expect run.exit_code == 2 and run.stdout.is_empty()
+  })
+}
+
 // Changes one byte of the example, or cuts it off there.
 test "a damaged file gets a checklist or an error, and never both" (position: u16, new_byte: u8?)
     with scenarios {

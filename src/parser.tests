@@ -54,6 +54,7 @@ test "a mistake in a condition has its place" {
     == "5:7: expected `=`, `!=`, `in` or `not in` after the choice `field`, but found `<`"
   expect mistake_in(`field = "law"`) == "5:9: \"law\" isn't among the choices declared for `field`"
   expect mistake_in("field in ()") == "5:11: expected a choice in double quotes, but found `)`"
+  expect mistake_in(`field in ("Art" "Law")`) == "5:17: expected `,` or `)`, but found \"Law\""
   expect mistake_in("veteran = yes")
     == "5:9: `veteran` is yes or no, so write `veteran` or `not veteran`"
 }
