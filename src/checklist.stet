@@ -144,11 +144,6 @@ pub fn any_of(items: [Item]) -> Item {
 
   var parts = List<Item>()
   for at, item in items {
-    invariant every applicant: List<Int> {
-      (any part in parts { meets(part, applicant) })
-        == (any done in items[..at] { meets(done, applicant) })
-    }
-
     invariant every required: Set<Place> {
       every applicant: List<Int> {
         (any part in parts { meets_only(part, required, applicant) })

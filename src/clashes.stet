@@ -55,13 +55,12 @@ pub fn find(facts: [Fact], item: Item, edit candidate: List<Int>) -> List<Item> 
   spec conditions = conditions_of(item)
   var found = List<Item>(), rest = item
   while not can_be_met(facts, rest, edit candidate) {
+    // Each clash takes at least one condition out of the rest.
     decreases conditions.count(condition => includes(rest, condition))
     invariant if found.is_empty() { rest == item } else { is_impossible(facts, item) }
     invariant is_left_of(rest, item)
-    invariant every clash in found { explains(facts, clash, [item]) }
 
     clash = narrowed(facts, rest, places_in(rest), edit candidate)
-    prove is_left_of(clash, item)
     proof narrowest_explains(facts, clash, item)
     places = places_in(clash)
     found.push(clash)

@@ -15,6 +15,7 @@ const max_whole_digits = 12
 const max_places = 6
 
 pub fn read(written: Str, is_whole: Bool) -> Number {
+  // The point is exactly where the written number is on the scale.
   claim if succeeds {
     result.written == written and is_at(meaning(written), result.point, is_whole)
   }
@@ -33,6 +34,7 @@ pub fn read(written: Str, is_whole: Bool) -> Number {
   millionths = value_of(places.pad_end(max_places, '0'))
   if is_whole and millionths != 0 { fail Problem.not_whole }
 
+  // `whole` and `millionths` have the written digits, moved so that there are six after the point.
   proof {
     commas_are_skipped(before)
     plain_digits(digits)

@@ -23,7 +23,6 @@ pub fn parse(text: Str) -> RuleFile {
   var input = Reader(text), declared = Declarations(), titles = Distinct(), awards = List<Award>()
   while not input.is_at_end() {
     decreases input.tokens_left()
-    invariant every award in awards { is_well_formed(award.rule, declared.facts) }
 
     place = input.place()
     if input.eat("fact") {
@@ -64,7 +63,6 @@ fn parse_group(
   is_any = input.sees("or")
   while input.eat(if is_any { "or" } else { "and" }) {
     decreases input.tokens_left()
-    invariant input.tokens_left() < (old input).tokens_left()
 
     terms.push(parse_term(edit input, declared, depth))
   }

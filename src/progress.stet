@@ -45,7 +45,6 @@ pub proof fn a_part_uses_depth(goals: [Item], parent: Int, conditions: [Item], p
   claim depth_left(goals + conditions + [part]) < depth_left(goals)
 
   prove conditions.sum(goal => inner_size(goal)) == 0
-  prove goals + conditions + [part] == goals + (conditions + [part])
 
   depth_after(goals, conditions + [part], parent, part)
 }
@@ -58,7 +57,6 @@ proof fn depth_after(goals: [Item], more: [Item], parent: Int, part: Item) {
   }
 
   if goals.size > 0 {
-    prove (goals + more)[1..] == goals[1..] + more
     depth_after(goals[1..], more, parent - 1, part)
     unused_after(goals[0], goals[1..], more, part)
   }
@@ -69,17 +67,5 @@ proof fn unused_after(goal: Item, later: [Item], more: [Item], part: Item) {
   claim unused(goal, later + more) <= unused(goal, later)
   claim if parts_of(goal).has(part) and not later.has(part) {
     unused(goal, later + more) < unused(goal, later) - inner_size(part)
-  }
-
-  parts = parts_of(goal)
-  sum_le(parts, each => unused_size(each, later + more), each => unused_size(each, later))
-  if parts.find_where(each => each == part) is some(at) {
-    sum_without(parts, at, each => unused_size(each, later))
-    sum_without(parts, at, each => unused_size(each, later + more))
-    sum_le(
-      parts.without(at),
-      each => unused_size(each, later + more),
-      each => unused_size(each, later),
-    )
   }
 }

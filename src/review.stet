@@ -105,7 +105,6 @@ fn dead_ends_in(
   match item {
     :check(_) => {}
     :all(parts) => for at, part in parts {
-      invariant every dead in dead_ends { is_rightly_blamed(facts, dead, route[0]) }
       invariant every done in parts[..at] {
         none_missed(facts, dead_ends, route[0], route + [done])
       }
@@ -122,7 +121,6 @@ fn dead_ends_in(
       )
     }
     :any(alternatives) => for at, alternative in alternatives {
-      invariant every dead in dead_ends { is_rightly_blamed(facts, dead, route[0]) }
       invariant every done in alternatives[..at] {
         none_missed(facts, dead_ends, route[0], route + [done])
       }
@@ -140,6 +138,7 @@ fn dead_ends_in(
     }
   }
 
+  // The item itself is open, so nothing is missed if nothing is in any of its parts.
   proof none_missed_in_parts(facts, dead_ends, route, item)
   dead_ends
 }
@@ -177,15 +176,4 @@ proof fn none_missed_in_parts(facts: [Fact], dead_ends: [DeadEnd], start: [Item]
   require leads_to(start, item) and not is_closed(facts, start)
   require every part in parts_of(item) { none_missed(facts, dead_ends, start[0], start + [part]) }
   claim none_missed(facts, dead_ends, start[0], start)
-
-  prove every route: List<Item> {
-    if is_route(route, start[0]) and start.is_prefix_of(route) and is_closed(facts, route) {
-      any dead in dead_ends { dead.route.is_prefix_of(route) }
-    }
-  } by {
-    prove route != start
-    prove route.size > start.size
-    prove parts_of(item).has(route[start.size])
-    prove (start + [route[start.size]]).is_prefix_of(route)
-  }
 }

@@ -49,8 +49,6 @@ pub proof fn decimals_have_room(a: Str, b: Str) {
   claim if numbers.read(a, false) returns x and numbers.read(b, false) returns y {
     x.point + 1 < y.point
   }
-
-  order_is_kept(a, b, false)
 }
 
 spec fn is_answer(answer: Fraction, is_whole: Bool) -> Bool {

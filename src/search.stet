@@ -74,6 +74,7 @@ fn solve(facts: [Fact], edit goals: List<Item>, edit candidate: List<Int>) -> Ou
   decreases (depth_left(goals), 1)
 
   loop {
+    // A new answer meets every condition on its fact, and changes nothing for the others.
     decreases conditions_missed(goals, candidate)
 
     missed = goals.find_last_where(goal => not is_met(goal, candidate)) else return :found
@@ -122,6 +123,8 @@ fn try_each(
   for index, option in options {
     invariant goals.size >= base and goals[..base] == old goals and is_possible(facts, candidate)
     invariant blamed.has(parent) and every at in blamed { 0 <= at < base }
+
+    // The recorded opposites have no parts, so they can't lead the search any deeper.
     invariant every at in base..goals.size { goals[at] is :check(_) }
 
     // Whoever meets the blamed goals meets no option tried so far, and so meets the opposites that

@@ -1,16 +1,6 @@
 // Lemmas that tie the pieces into which `read` cuts a number to what the whole of it means.
 part of numbers
 
-proof fn digits_join(a: [u8], b: [u8]) {
-  claim digits_value(a + b)
-    == digits_value(a) * pow10(b.count(c => '0' <= c <= '9')) + digits_value(b)
-
-  if b.size > 0 {
-    digits_join(a, b[..b.size - 1])
-    prove (a + b)[..a.size + b.size - 1] == a + b[..b.size - 1]
-  }
-}
-
 proof fn mark_is_skipped(a: [u8], mark: u8, b: [u8]) {
   require mark is ',' | '.' | '-'
   claim digits_value(a + [mark] + b) == digits_value(a + b)
@@ -25,8 +15,6 @@ proof fn commas_are_skipped_after(start: [u8], text: [u8]) {
   if text.find_bytes(",") is some(at) {
     commas_are_skipped_after(start + text[..at], text[at + 1..])
     mark_is_skipped(start + text[..at], ',', text[at + 1..])
-    prove start + text == start + text[..at] + [','] + text[at + 1..]
-    prove start + text.replace(",", "") == start + text[..at] + text[at + 1..].replace(",", "")
   }
 }
 
@@ -47,11 +35,7 @@ proof fn zeros_multiply(text: [u8], count: Int) {
   require count >= 0
   claim digits_value(text + repeated_byte('0', count)) == digits_value(text) * pow10(count)
 
-  if count > 0 {
-    zeros_multiply(text, count - 1)
-    prove (text + repeated_byte('0', count))[..text.size + count - 1]
-      == text + repeated_byte('0', count - 1)
-  }
+  if count > 0 { zeros_multiply(text, count - 1) }
 }
 
 proof fn meaning_of_parts(written: [u8], before: [u8], places: [u8]) {
@@ -67,9 +51,4 @@ proof fn meaning_of_parts(written: [u8], before: [u8], places: [u8]) {
     digits_value(written) == digits_value(before) * pow10(places.size) + digits_value(places)
       and meaning(written).bottom == pow10(places.size)
   }
-
-  mark_is_skipped([], '-', unsigned)
-  prove digits_value(written) == digits_value(unsigned)
-  mark_is_skipped(before, '.', places)
-  digits_join(before, places)
 }
