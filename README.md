@@ -105,27 +105,57 @@ Parentheses and `not` can be nested 200 deep.
 A warning words each condition as the checklist does, so one that's under a `not` is turned around,
 like `gpa > 3.5` above. It lists only conditions that the clash needs.
 
-The search for clashes is exact and has no time limit. Nested rules with hundreds of conditions
-typically take under a second, and so does a plain list of 10,000. A rule built like a logic puzzle,
-with hundreds of interlocking groups, can take minutes or far longer. The checklists are printed
-before the search starts.
+The search for clashes is exact and always ends, but has no time limit. Nested rules with hundreds of
+conditions typically take under a second. A plain list of 10,000 takes about a second, and so can a
+clash of 500 conditions on one fact. A rule built like a logic puzzle, with over a hundred
+interlocking groups, can take minutes or far longer. The checklists are printed before the search
+starts.
 
 ## What's proved, and what's tested
 
-Proved, for every rule as it was parsed and every applicant:
+The proofs start from the rule as it was parsed, and stop before it's put into words.
 
-- The checklist's conditions and groups admit exactly the same applicants as the rule.
+**Checklists** (src/checklist.stet)
+
+- A checklist's conditions and groups admit exactly the same applicants as the rule.
+- It has each of the rule's conditions, turned around where it's negated, and no others.
+
+**Warnings** (src/review.stet, whose terms are in src/blame.stet)
+
 - An award is found impossible exactly when the rule admits no possible applicant. So one impossible
   alternative never condemns an award that has another way to qualify.
-- Every finding comes with at least one clash, and no possible applicant could meet any such clash.
+- Nobody can qualify by an alternative that's blamed. If the award is possible, every alternative by
+  which nobody can qualify is blamed, or is inside one that is.
+- Each finding gets one warning and has at least one clash. No possible applicant could meet a clash.
+- A clash has only the award's own conditions. They would rule out the award, or the blamed
+  alternative, even if all its other conditions were waived, and no fewer of them would.
 
-It's also proved that no checklist is printed unless the parser has accepted the file.
+**Numbers and choices** (src/scale.stet and src/well_formed.stet)
+
+The proofs above treat each answer as a point on its fact's scale.
+
+- Written numbers keep their order there, and there's a point between any two different decimals.
+- Any answer that's a fraction, however large or precise, has a point that compares with every
+  written number as the answer does. Every point stands for some answer. For a whole-number fact,
+  the same goes for whole answers.
+- A parsed fact's scale has just the answers that its range or its choices allow. Each condition is
+  about a declared fact, and has a number on that fact's scale or choices from its list.
+
+**The command**
+
+- No checklist is printed unless the parser has accepted the file.
+- Parsing, wording the checklists and working out the warnings all come to an end. That doesn't say
+  how soon, or rule out ending in a crash.
 
 Only tested:
 
-- Reading the file, including which files are refused and how numbers and choices are stored.
-- The wording. Tests read the printed checklists and warnings of random rules back, and try them on
-  every kind of applicant.
-- That every impossible alternative is found and no other is blamed, and that a clash is made of the
-  rule's own conditions, with none to spare.
-- That the search finishes, and how fast.
+- That the parser builds the facts and the rule that the text says, which files it refuses, and where
+  an error points.
+- The wording, including the lines and columns that a warning cites. Tests draw random facts and
+  rules, read the printed checklists and clashes back word for word, and try them on every kind of
+  applicant.
+- That the command prints what was worked out, and its exit codes.
+- That no alternative is reported twice, and that separate clashes are all listed.
+- That it doesn't crash. Indexes and arithmetic that the compiler can't prove safe are checked at run
+  time, and a failed check stops the command.
+- That very large files finish (test/large.sh). The times above were measured by hand.
