@@ -126,7 +126,8 @@ The proofs start from the rule as it was parsed, and stop before it's put into w
   alternative never condemns an award that has another way to qualify.
 - Nobody can qualify by an alternative that's blamed. If the award is possible, every alternative by
   which nobody can qualify is blamed, or is inside one that is.
-- Each finding gets one warning and has at least one clash. No possible applicant could meet a clash.
+- There are as many warnings as findings. Each finding has at least one clash, and no possible
+  applicant could meet any clash.
 - A clash has only the award's own conditions. They would rule out the award, or the blamed
   alternative, even if all its other conditions were waived, and no fewer of them would.
 

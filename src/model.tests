@@ -47,7 +47,7 @@ const decimals: List<Text> = [
 // Some of these look like the words that a checklist puts around a choice.
 const choice_names: List<Text> = ["Art", "Law", "Film or TV", "not sure", "Art, Law"]
 
-// A test only gets a hundred seeds or so, which is too few worlds to reach the rarer clashes.
+// Each seed gives many worlds, so that an ordinary run reaches the rarer clashes too.
 pub fn worlds(seed: u64) -> List<World> {
   var rng = random.new(seed)
   List.filled_by(20, _ => draw_world(edit rng))
