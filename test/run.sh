@@ -43,3 +43,10 @@ expect_text err 'no such file or folder'
 
 expect_exit 0 "$PROGRAM" --help
 expect_text out usage
+
+# Warnings that can't be written, as on a full disk, mustn't pass for a file that has none.
+{ cat good.rules; echo 'award "Nobody" { age > 30 and age < 20 }'; } > clashing.rules
+expect_exit 3 sh -c '"$PROGRAM" clashing.rules 2> /dev/full'
+expect_text out 'Your age is less than 20'
+expect_exit 3 sh -c '"$PROGRAM" clashing.rules 2>&-'
+expect_exit 0 sh -c '"$PROGRAM" good.rules 2> /dev/full'
