@@ -45,6 +45,11 @@ fn main() -> u8 {
   claim before io.write_stdout(_) { parser.parse returned _ }
   claim never uses Stdout except [io.write_stdout, cli.read, cli.report]  // cli prints --help.
 
+  // It never reports success after a write to standard error has failed.
+  claim if result == 0 {
+    every Stderr.write(_) returned outcome { outcome is :done }
+  }
+
   options = cli.read<Options>("eligibility") catch e { return cli.report(e) }
   name = if options.file is some(named) {
     printf.replace_control_chars(named.text())
