@@ -43,10 +43,10 @@ checklists to a file for students.
 
 | Exit code | Meaning |
 |-|-|
-| 0 | The checklists were printed, with or without warnings. |
+| 0 | The checklists were printed, and so were any warnings. |
 | 1 | The file is malformed. The error points at a mistake, and no checklist is printed. |
 | 2 | The command line is wrong, or the file can't be read. |
-| 3 | The output couldn't all be written. |
+| 3 | The checklists or the warnings couldn't all be written. |
 
 ## The file format
 
@@ -145,6 +145,7 @@ The proofs above treat each answer as a point on its fact's scale.
 **The command**
 
 - No checklist is printed unless the parser has accepted the file.
+- It never exits with 0 after failing to write a warning.
 - Parsing, wording the checklists and working out the warnings all come to an end. That doesn't say
   how soon, or rule out ending in a crash.
 

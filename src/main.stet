@@ -72,7 +72,11 @@ fn main() -> u8 {
 
   for award in file.awards {
     for warning in warnings.about(file.facts, award) {
-      io.print_error("\n{located(name, warning.place)}: warning: {warning.message}")
+      // `io.print_error` would ignore a failure.
+      text = "\n{located(name, warning.place)}: warning: {warning.message}\n"
+      if Stderr.write(text) is not :done {
+        return io.report(exit_output_lost, "eligibility: the warnings are incomplete")
+      }
     }
   }
 
