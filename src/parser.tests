@@ -106,3 +106,11 @@ fn place_of_mistake(text: Str) -> Place? {
   _ = parse(text) catch mistake { return mistake.place }
   none
 }
+
+test "a zero-width space doesn't make a text different, or make a blank one say something" {
+  expect mistake_in_file("fact f \"F\": one of \"Art\", \"Art\u{200b}\"")
+    == "1:27: \"Art\u{200b}\" is already used on line 1"
+  expect mistake_in_file("fact v: yes \"\u{200b} \u{200b}\", no \"No\"")
+    == "1:13: there's nothing between these quotes"
+  expect mistake_in("field = \"Art\u{200b}\"") == "no mistake"
+}
