@@ -1,3 +1,5 @@
+import random
+import unicode
 import ./model
 import ./rules { Place }
 
@@ -113,4 +115,62 @@ test "a zero-width space doesn't make a text different, or make a blank one say 
   expect mistake_in_file("fact v: yes \"\u{200b} \u{200b}\", no \"No\"")
     == "1:13: there's nothing between these quotes"
   expect mistake_in("field = \"Art\u{200b}\"") == "no mistake"
+}
+
+// Every character that doesn't show, apart from those that a file can't have at all.
+const invisible: List<Char> = List
+  .filled_by(0xe01f0, code => Char.of(u32(code)) else ' ')
+  .filter(char => unicode.is_default_ignorable(char) and not char.is_unsafe_to_print())
+
+// Returns a text that looks the same. Its accents may be separate characters, its spaces are runs
+// of any kind, and characters that don't show are anywhere in it.
+fn disguised(edit rng: random.Rng, text: Str) -> Text {
+  spaces = [" ", "  ", "\t", " \u{a0} "]
+  spaced = " {text} ".replace(" ", spaces[rng.below(spaces.size)])
+  var out = ""
+  for char in (if rng.below(2) == 0 { unicode.nfd(spaced) } else { spaced }).chars {
+    while rng.below(3) == 0 { out.push_char(invisible[rng.below(invisible.size)]) }
+    out.push_char(char)
+  }
+
+  out
+}
+
+// Has a file for each kind of text that a student has to tell apart, with two of that kind.
+fn files_with(first: Str, second: Str) -> List<Text> {
+  [
+    "fact a \"A\": one of \"{first}\", \"{second}\"",
+    "fact a \"{first}\": number fact b \"{second}\": number",
+    "fact a: yes \"{first}\", no \"{second}\"",
+    "award \"{first}\" \{ veteran } award \"{second}\" \{ veteran }",
+  ].map(more => file_with("veteran") + more)
+}
+
+const looks: List<Text> = ["Café art", "Cafe art", "Café arts", "美術"]
+
+test "texts are told apart by how they look, and not by how they were typed" (seed: u64) {
+  var rng = random.new(seed)
+  for first in looks {
+    for second in looks {
+      (a, b) = (disguised(edit rng, first), disguised(edit rng, second))
+      for file in files_with(a, b) {
+        ending = if first == second { "is already used on line 6" } else { "no mistake" }
+        expect mistake_in_file(file).ends_with(ending)
+      }
+    }
+  }
+
+  for file in files_with("Art", disguised(edit rng, "")) {
+    expect mistake_in_file(file).ends_with("there's nothing between these quotes")
+  }
+}
+
+test "a condition names the choice that it looks like" (seed: u64) {
+  var rng = random.new(seed)
+  choices = looks.map(look => "\"{disguised(edit rng, look)}\"").join(", ")
+  for at, look in looks {
+    award = "award \"A\" \{ f = \"{disguised(edit rng, look)}\" }"
+    expect outline(parse("fact f \"F\": one of {choices} {award}").awards[0].rule)
+      == "one_of([{at}])"
+  }
 }
