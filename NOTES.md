@@ -22,7 +22,10 @@
 - Only one mistake in a malformed file is reported. One in the characters, such as an unclosed quote,
   is reported ahead of any in the grammar.
 - Two facts' wordings, two choices of one fact, or two awards' titles have to differ by more than case
-  and spacing. A condition has to spell a choice as it was declared.
+  and spacing. A condition has to spell a choice as it was declared, in the same case.
+- Texts are compared by how they look: invisible characters, such as a zero-width space, don't count,
+  and nor does the way that an accent was typed. They're printed with those characters kept. Letters
+  that look alike in two alphabets count as different.
 - A whole-number fact can't be compared with a fraction such as 17.5.
 - Control characters other than tabs are refused, even in comments. A run of spaces in quotes counts
   as one, and those at the ends are dropped.

@@ -2,7 +2,7 @@
 import unicode
 import ./reader { Reader }
 import ./rules { ChoiceFact, Fact, NumberFact, YesNoFact, scale_end }
-import ./tokens { Mistake, Token }
+import ./tokens { Mistake, Token, appearance }
 import ./well_formed { has_declared_answers }
 
 const keywords: List<Text> = ["fact", "award", "and", "or", "not", "in"]
@@ -19,10 +19,10 @@ pub type Distinct { lines: Map<Text, Int> }
 
 pub fn Distinct.new() -> Distinct { Distinct { lines: Map() } }
 
-// Consumes a quoted text, which has to differ from the earlier ones by more than its case.
+// Consumes a quoted text, which has to look different from the earlier ones, apart from its case.
 pub fn Distinct.read(edit self, edit input: Reader, wanted: Str) -> Text {
   token = input.token(:quoted, "{wanted} in double quotes")
-  key = unicode.name_key(token.text)
+  key = unicode.name_key(appearance(token.text))
   if @lines.get(key) is some(line) {
     fail token.mistake("{token.description()} is already used on line {line}")
   }

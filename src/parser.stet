@@ -2,7 +2,7 @@
 import ./declarations { Declarations, Distinct, is_keyword }
 import ./reader { Reader }
 import ./rules { Award, Comparison, Condition, Fact, Rule, RuleFile, Test }
-import ./tokens { Mistake }
+import ./tokens { Mistake, appearance }
 import ./well_formed { has_declared_answers, is_well_formed, later_facts_do_no_harm, suits }
 
 // Everything that walks a rule is recursive, so deeper nesting is refused here, with its place.
@@ -151,6 +151,11 @@ fn parse_choice_test(edit input: Reader, name: Str, choices: [Text]) -> Test {
 
 fn parse_choice(edit input: Reader, name: Str, choices: [Text]) -> Int {
   token = input.token(:quoted, "a choice in double quotes")
-  choices.find(token.text)
+
+  // No two choices look the same, so this is just a quick way to the same answer.
+  if choices.find(token.text) is some(at) { return at }
+
+  wanted = appearance(token.text)
+  choices.find_where(choice => appearance(choice) == wanted)
     else fail token.mistake("{token.description()} isn't among the choices declared for `{name}`")
 }

@@ -97,11 +97,18 @@ fn quoted_token(chars: [Char], place: Place) -> (Token, Int) {
   size = chars[1..].find('"')
     else fail Mistake { place, message: "this quote isn't closed on its line" }
   text = unicode.words(text_of(chars[1..size + 1])).join(" ")
-  if text.chars.all(unicode.is_default_ignorable) {
+  if appearance(text).is_empty() {
     fail Mistake { place, message: "there's nothing between these quotes" }
   }
 
   (Token { kind: :quoted, text, place }, size + 2)
+}
+
+// Returns what a reader sees of a quoted text, for comparing it with another. It isn't for
+// printing, since some languages and emoji need the invisible characters that it leaves out.
+pub fn appearance(text: Str) -> Text {
+  visible = text_of(text.char_list().filter(char => not unicode.is_default_ignorable(char)))
+  unicode.nfc(unicode.words(visible).join(" "))
 }
 
 fn is_word_char(char: Char) -> Bool { unicode.is_letter(char) or char is '0'..='9' | '_' }

@@ -63,3 +63,7 @@ test "the printed words admit the same people as the file's text" (seed: u64) {
     }
   }
 }
+
+test "a text is printed with its invisible characters, which some spellings need" {
+  expect printed("award \"دانش\u{200c}آموز\" \{ veteran }").starts_with("دانش\u{200c}آموز\n")
+}
