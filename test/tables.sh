@@ -1,0 +1,36 @@
+#!/bin/sh
+# Runs the built program, $PROGRAM, on long tables whose clash needs every row. Each takes a few
+# seconds, and would take minutes if every step of narrowing the clash went through the rows again.
+set -eu
+
+counties=58
+
+# Prints a row for each county and household size, which compares the income with its limit by $1.
+rows() {
+  for county in $(seq $counties); do
+    for size in $(seq 8); do
+      limit=$((30000 + county * 7919 % 200 * 100 + size * 5000))
+      echo "(county = \"c$county\" and size = $size and income $1 $limit)"
+    done
+  done
+}
+
+# Makes a group of the lines on standard input, joined by $1.
+group() { echo '('; sed "1!s/^/$1 /"; echo ')'; }
+
+# Expects the rule in $3 to be found impossible in time, by conditions on $2 lines. $1 names the case.
+expect_clash() {
+  cat > rules <<END
+fact county "County": one of $(seq -f '"c%g"' -s , $counties)
+fact size "Size": whole number from 1 to 8
+fact income "Income": number from 0
+award "Table" { $3 }
+END
+  timeout 45 "$PROGRAM" rules > out 2> err || { echo "$1: exit code $? (124 is too slow)"; exit 1; }
+  grep -q 'nobody can qualify' err || { echo "$1: it wasn't found impossible"; exit 1; }
+  count=$(grep -o '(line [0-9]*' err | sort -u | wc -l)
+  [ "$count" = "$2" ] || { echo "$1: expected the clash to cite $2 lines, but got $count"; exit 1; }
+}
+
+# An income has to be both under its limit and over it.
+expect_clash 'two tables' $((counties * 8 * 2)) "$(rows '<=' | group or) and $(rows '>' | group or)"
