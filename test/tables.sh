@@ -4,6 +4,8 @@
 set -eu
 
 counties=58
+row_count=$((counties * 8))
+choices=2000
 
 # Prints a row for each county and household size, which compares the income with its limit by $1.
 rows() {
@@ -15,6 +17,15 @@ rows() {
   done
 }
 
+# Puts the lines on standard input in the order that $1 names. It scatters them alike in every run.
+arrange() {
+  awk '{ print NR, NR * 7919 % 10007, $0 }' | case $1 in
+    forward) cat ;;
+    backward) sort -rn ;;
+    scattered) sort -n -k 2 ;;
+  esac | cut -d ' ' -f 3-
+}
+
 # Makes a group of the lines on standard input, joined by $1.
 group() { echo '('; sed "1!s/^/$1 /"; echo ')'; }
 
@@ -24,6 +35,7 @@ expect_clash() {
 fact county "County": one of $(seq -f '"c%g"' -s , $counties)
 fact size "Size": whole number from 1 to 8
 fact income "Income": number from 0
+fact school "School": one of $(seq -f '"s%g"' -s , $choices)
 award "Table" { $3 }
 END
   timeout 45 "$PROGRAM" rules > out 2> err || { echo "$1: exit code $? (124 is too slow)"; exit 1; }
@@ -32,5 +44,13 @@ END
   [ "$count" = "$2" ] || { echo "$1: expected the clash to cite $2 lines, but got $count"; exit 1; }
 }
 
-# An income has to be both under its limit and over it.
-expect_clash 'two tables' $((counties * 8 * 2)) "$(rows '<=' | group or) and $(rows '>' | group or)"
+for order in forward backward scattered; do
+  under=$(rows '<=' | arrange $order | group or)
+  over=$(rows '>' | arrange $order | group or)
+  schools=$(seq -f 'school != "s%g"' $choices | arrange $order | group and)
+
+  expect_clash "two tables, $order" $((2 * row_count)) "$under and $over"
+  expect_clash "a table and its negation, $order" $((2 * row_count)) "$under and not $under"
+  expect_clash "a negated table, $order" $((row_count + 1)) "income > 200,000 and not $over"
+  expect_clash "every choice ruled out, $order" $choices "$schools"
+done
