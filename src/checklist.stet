@@ -101,7 +101,7 @@ fn translate_each(parts: [Rule], is_negated: Bool) -> List<Item> {
 
 // Makes a group with no needless nesting: a group of the same kind inside it is merged into it, and
 // a group of one item is just that item.
-pub fn all_of(items: [Item]) -> Item {
+pub fn all_of(take items: List<Item>) -> Item {
   claim every applicant: List<Int> {
     meets(result, applicant) == every item in items { meets(item, applicant) }
   }
@@ -118,15 +118,18 @@ pub fn all_of(items: [Item]) -> Item {
   }
 
   var parts = List<Item>()
-  for item in items {
-    if item is :all(inner) { parts.extend(inner) } else { parts.push(item) }
+  for item in take items {
+    match take item {
+      :all(inner) => parts.append(inner)
+      other => parts.push(other)
+    }
   }
 
-  if parts is [only] { only } else { :all(parts) }
+  if parts.size == 1 { parts.remove(0) } else { :all(parts) }
 }
 
 // Makes a group of alternatives with no needless nesting, as `all_of` does.
-pub fn any_of(items: [Item]) -> Item {
+pub fn any_of(take items: List<Item>) -> Item {
   claim every applicant: List<Int> {
     meets(result, applicant) == any item in items { meets(item, applicant) }
   }
@@ -143,16 +146,19 @@ pub fn any_of(items: [Item]) -> Item {
   }
 
   var parts = List<Item>()
-  for at, item in items {
+  for at, item in take items {
     invariant every required: Set<Place> {
       every applicant: List<Int> {
         (any part in parts { meets_only(part, required, applicant) })
-          == (any done in items[..at] { meets_only(done, required, applicant) })
+          == (any done in (old items)[..at] { meets_only(done, required, applicant) })
       }
     }
 
-    if item is :any(inner) { parts.extend(inner) } else { parts.push(item) }
+    match take item {
+      :any(inner) => parts.append(inner)
+      other => parts.push(other)
+    }
   }
 
-  if parts is [only] { only } else { :any(parts) }
+  if parts.size == 1 { parts.remove(0) } else { :any(parts) }
 }

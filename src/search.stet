@@ -53,7 +53,7 @@ pub fn first_candidate(facts: [Fact]) -> List<Int> {
 
 // Returns whether anyone can meet the item, and if so leaves such a person in `candidate`. Any
 // start gives the same answer, but the last search's candidate is often nearly right.
-pub fn can_be_met(facts: [Fact], item: Item, edit candidate: List<Int>) -> Bool {
+pub fn can_be_met(facts: [Fact], take item: Item, edit candidate: List<Int>) -> Bool {
   proved require is_possible(facts, candidate)
   claim is_possible(facts, candidate)
   claim if result { meets(item, candidate) } else { is_impossible(facts, item) }
