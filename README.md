@@ -105,11 +105,16 @@ Parentheses and `not` can be nested 200 deep.
 A warning words each condition as the checklist does, so one that's under a `not` is turned around,
 like `gpa > 3.5` above. It lists only conditions that the clash needs.
 
-The search for clashes is exact and always ends, but has no time limit. Nested rules with hundreds of
-conditions typically take under a second. A plain list of 10,000 takes about a second, and so can a
-clash of 500 conditions on one fact. A rule built like a logic puzzle, with over a hundred
-interlocking groups, can take minutes or far longer. The checklists are printed before the search
-starts.
+The search for clashes is exact and always ends, but has no time limit. The checklists are printed
+before it starts.
+
+| Rule | Time |
+|-|-|
+| Hundreds of nested conditions | usually under a second |
+| A plain list of 10,000 conditions, or a clash of 2,000 on one fact | about a second |
+| Two tables of 500 rows that contradict each other | a few seconds, or a minute for 2,000 rows |
+| Two `or` lists of 1,000 numbers that have few in common | minutes, as nearly every number gets a long warning |
+| A logic puzzle with over a hundred interlocking groups | minutes, or far longer |
 
 ## What's proved, and what's tested
 
@@ -160,4 +165,5 @@ Only tested:
 - That no alternative is reported twice, and that separate clashes are all listed.
 - That it doesn't crash. Indexes and arithmetic that the compiler can't prove safe are checked at run
   time, and a failed check stops the command.
-- That very large files finish (test/large.sh). The times above were measured by hand.
+- That very large files finish (test/large.sh and test/tables.sh). The times above were measured by
+  hand.

@@ -5,8 +5,8 @@
 // any one more of its conditions were waived.
 import ./blame { cites, covers, explains }
 import ./checklist { Item, all_of, any_of, includes, meets, meets_only }
-import ./rules { Condition, Fact, Place, is_possible }
-import ./search { can_be_met, is_impossible }
+import ./rules { Condition, Fact, Place, holds, is_possible }
+import ./search { can_be_met, is_impossible, is_met }
 
 // `rest` is what's left of the item when some of its conditions are waived.
 spec fn is_left_of(rest: Item, item: Item) -> Bool {
@@ -86,9 +86,10 @@ fn narrowed(facts: [Fact], take item: Item, suspects: [Place], edit candidate: L
 
   decreases suspects.size
 
-  rest = waived(item, Set.of(suspects))
-  if not can_be_met(facts, rest, edit candidate) { return rest }
+  places = Set.of(suspects)
+  if not waiver_lets_in(facts, item, places, edit candidate) { return waived(item, places) }
   if suspects.size <= 1 {
+    spec rest = waived(item, places)
     prove every required: Set<Place> { meets_only(rest, required, candidate) } by {
       waiving_only_helps(rest, required, candidate)
     }
@@ -101,6 +102,29 @@ fn narrowed(facts: [Fact], take item: Item, suspects: [Place], edit candidate: L
   narrowed(facts, partly, suspects[half..], edit candidate)
 }
 
+// Returns whether waiving the conditions at these places lets anyone meet an impossible item.
+fn waiver_lets_in(
+  facts: [Fact],
+  item: Item,
+  places: Set<Place>,
+  edit candidate: List<Int>,
+) -> Bool {
+  proved require is_possible(facts, candidate) and is_impossible(facts, item)
+  claim is_possible(facts, candidate)
+  claim if result {
+    meets(waived(item, places), candidate)
+  } else {
+    is_impossible(facts, waived(item, places))
+  }
+
+  rest = waived(item, places)
+  if is_met(rest, candidate) { return true }
+
+  // Nobody meets the item, so anyone who meets the rest gains by the waiver. Saying what that takes
+  // leads the search straight to the waived conditions' groups, and not through every other again.
+  can_be_met(facts, all_of([needed_to_gain(item, places), rest]), edit candidate)
+}
+
 spec fn leaves_out(rest: Item, item: Item, places: Set<Place>) -> Bool {
   every condition: Condition {
     if includes(rest, condition) {
@@ -109,10 +133,23 @@ spec fn leaves_out(rest: Item, item: Item, places: Set<Place>) -> Bool {
   }
 }
 
+// The applicant meets the item if the conditions at these places count as met.
+spec fn meets_without(item: Item, places: Set<Place>, applicant: [Int]) -> Bool {
+  match item {
+    :check(condition) => holds(condition, applicant) or places.has(condition.place)
+    :all(parts) => every part in parts { meets_without(part, places, applicant) }
+    :any(parts) => any part in parts { meets_without(part, places, applicant) }
+  }
+}
+
 // Returns what's still required once the conditions at these places count as met. If nothing is,
 // that's an empty `:all`.
 fn waived(item: Item, places: Set<Place>) -> Item {
   claim leaves_out(result, item, places)
+  claim every applicant: List<Int> {
+    meets(result, applicant) == meets_without(item, places, applicant)
+  }
+
   claim every required: Set<Place> {
     every applicant: List<Int> {
       if meets_only(item, required, applicant) {
@@ -134,6 +171,43 @@ fn waived(item: Item, places: Set<Place>) -> Item {
       options = parts.map(part => waived(part, places))
       prove every option in options { leaves_out(option, item, places) }
       if options.any(option => option is :all([])) { :all([]) } else { any_of(options) }
+    }
+  }
+}
+
+// Returns something that's true of everyone who misses the item, but meets it once the conditions
+// at these places are waived. It only has conditions from the groups around those places.
+fn needed_to_gain(item: Item, places: Set<Place>) -> Item {
+  claim every applicant: List<Int> {
+    if meets_without(item, places, applicant) and not meets(item, applicant) {
+      meets(result, applicant)
+    }
+  }
+
+  match item {
+    :check(condition) if places.has(condition.place) => :check(condition.opposite())
+    :check(_) => :any([])
+    :all(parts) | :any(parts) => {
+      ways = parts.map(part => needed_to_gain(part, places))
+      prove every applicant: List<Int> {
+        every at in 0..parts.size {
+          if meets_without(parts[at], places, applicant) and not meets(parts[at], applicant) {
+            meets(ways[at], applicant)
+          }
+        }
+      }
+
+      by_a_part = any_of(ways)
+      if by_a_part is :any([]) { return by_a_part }
+
+      // They miss each alternative, or else they meet each condition that's still required.
+      besides = parts.filter_map(part => match part {
+        :check(condition) if item is :any(_) => some(Item.check(condition.opposite()))
+        :check(condition) if not places.has(condition.place) => some(part)
+        else => none
+      })
+
+      all_of([by_a_part] + besides)
     }
   }
 }

@@ -286,7 +286,7 @@ fn looks_blocked(item: Item, is_settled: [Bool], candidate: [Int]) -> Bool {
   }
 }
 
-fn is_met(item: Item, applicant: [Int]) -> Bool {
+pub fn is_met(item: Item, applicant: [Int]) -> Bool {
   claim result == meets(item, applicant)
 
   match item {

@@ -53,7 +53,7 @@ expect_count 0 err '- Fact'
 { repeat 2000 'c != "c@" and'; echo 'f1 > 0'; } | run "$(choices 2000 other)"
 expect_count 0 err 'warning'
 
-# 500 choices are ruled out from last to first, which is the slowest order.
+# 500 choices are ruled out from last to first.
 { echo 'c != "last"'; repeat 499 'and c != "c@"' | sed '1!G;h;$!d'; } | run "$(choices 499 '"last"')"
 expect_count 1 err 'nobody can qualify'
 expect_count 500 err '- Choice is not'
