@@ -115,5 +115,13 @@ fn Test.opposite(self) -> Test {
 pub fn Condition.opposite(self) -> Condition {
   claim result.fact == @fact and result.place == @place
 
+  // It names the same number, spelled the same way, or the same choices.
+  claim match @test {
+    :compare(_, number) => result.test is :compare(_, kept) and kept == number
+    :one_of(listed) => result.test is :none_of(kept) and kept == listed
+    :none_of(listed) => result.test is :one_of(kept) and kept == listed
+    :yes | :no => result.test is :yes | :no
+  }
+
   Condition { ..self, test: @test.opposite() }
 }
