@@ -103,7 +103,8 @@ Parentheses and `not` can be nested 200 deep.
       Line 2 says that `gpa` is a number from 0 to 4.0.
 
 A warning words each condition as the checklist does, so one that's under a `not` is turned around,
-like `gpa > 3.5` above. It lists only conditions that the clash needs.
+like `gpa > 3.5` above. It lists only conditions that the clash needs, so run the command again after
+mending one, in case it hid another.
 
 The search for clashes is exact and always ends, but has no time limit. The checklists are printed
 before it starts.
@@ -158,11 +159,14 @@ Only tested:
 
 - That the parser builds the facts and the rule that the text says, which files it refuses, and where
   an error points.
+- That each condition gets a line and column of its own. The proofs about clashes tell conditions
+  apart by those.
 - The wording, including the lines and columns that a warning cites. Tests draw random facts and
   rules, read the printed checklists and clashes back word for word, and try them on every kind of
   applicant.
 - That the command prints what was worked out, and its exit codes.
-- That no alternative is reported twice, and that separate clashes are all listed.
+- That a clash is grouped as the checklist is, and that no alternative is reported twice.
+- That separate clashes are all listed, where each is enough to rule out the award or the alternative.
 - That it doesn't crash. Indexes and arithmetic that the compiler can't prove safe are checked at run
   time, and a failed check stops the command.
 - That very large files finish (test/large.sh and test/tables.sh). The times above were measured by
