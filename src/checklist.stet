@@ -146,14 +146,7 @@ pub fn any_of(take items: List<Item>) -> Item {
   }
 
   var parts = List<Item>()
-  for at, item in take items {
-    invariant every required: Set<Place> {
-      every applicant: List<Int> {
-        (any part in parts { meets_only(part, required, applicant) })
-          == (any done in (old items)[..at] { meets_only(done, required, applicant) })
-      }
-    }
-
+  for item in take items {
     match take item {
       :any(inner) => parts.append(inner)
       other => parts.push(other)

@@ -189,6 +189,8 @@ fn needed_to_gain(item: Item, places: Set<Place>) -> Item {
     :check(_) => :any([])
     :all(parts) | :any(parts) => {
       ways = parts.map(part => needed_to_gain(part, places))
+
+      // Whoever gains on the group gains on one of its parts, and so meets that part's way.
       prove every applicant: List<Int> {
         every at in 0..parts.size {
           if meets_without(parts[at], places, applicant) and not meets(parts[at], applicant) {
