@@ -1,22 +1,7 @@
 # Notes
 
 ## Open questions
-- **Is an alternative a contradiction if it only clashes with conditions outside it?** In
-  `age >= 18 and (age < 16 or veteran)`, someone could be under 16, but nobody could qualify that
-  way. It gets a warning, which is about that alternative and not the whole award. So a sound rule
-  that requires two `or` lists of ZIP codes gets a warning for each code that's only in one. With
-  250 in each, that can be over 100,000 lines.
-- **Should a contradiction under a `not` get a warning?** `not (age < 18 and age > 65)`, where `or`
-  was meant, admits every age. It gets none, since everybody meets it. The alternative is to warn of
-  any condition or group that nobody could fail.
-- **Should an impossible award also list the contradictions that it doesn't need?** In
-  `age > 30 and age < 20 and (veteran or (gpa > 3 and gpa < 2))`, the clash on `gpa` only shows up
-  once the one on `age` is mended. Listing both would save a run, but the second isn't why nobody
-  can qualify.
-- **Should the search give up after a while?** It doesn't, so a rule that's built like a logic puzzle
-  can keep it busy for a very long time. A limit would have to say that the award wasn't checked.
-- **Should students see the warnings?** They're taken to be for staff. They go to standard error,
-  and the checklist keeps every condition, even one that nobody can meet.
+None.
 
 ## Rules that must always hold
 1. If I tick my way through the checklist, I get the same answer as the file gives, even where a
@@ -26,6 +11,10 @@
 4. If nobody can qualify for an award, or by one of its alternatives, I'm told so, and shown the
    conditions that clash and no others.
 5. If my file has a mistake, I'm shown where, and no checklist is printed, not even part of one.
+6. I'm told that a requirement rules nobody out only if no possible applicant could fail it, and I'm
+   shown just the conditions that make it so.
+7. Every "at least one" group that nobody can fail is reported, or is inside one that is.
+8. A warning that a requirement rules nobody out never changes or replaces another warning.
 
 ## Other rules
 - Facts are independent: any mix of possible answers is a possible applicant. A fact can't be
@@ -37,12 +26,23 @@
 - Texts are compared by how they look: invisible characters, such as a zero-width space, don't count,
   and nor does the way that an accent was typed. They're printed with those characters kept. Letters
   that look alike in two alphabets count as different.
-- A whole-number fact can't be compared with a fraction such as 17.5.
+- A number with a point is refused for a whole-number fact, in its conditions and in its range, even
+  `18.0`. The error is about the point, whatever else is wrong with the number, as in `1.000.000`.
+  But `.5` is a mistake in the characters, for any fact.
 - Control characters other than tabs are refused, even in comments. A run of spaces in quotes counts
   as one, and those at the ends are dropped.
-- A number is printed as it was written. A point always starts the decimals, so `40.000` is forty.
+- A number is printed as it was written.
 - The alternatives are those of the checklist, so the parts of `not (a and b)` are alternatives.
-- Alternatives inside an impossible award or alternative get no warnings of their own.
+- An alternative that clashes only with conditions outside it gets a warning.
+- Alternatives inside an impossible award or alternative aren't reported as impossible themselves. So
+  a contradiction that isn't why it's impossible may only show up once it's mended.
 - A warning lists several clashes if they share no condition, and each is enough to rule out the award
-  or the alternative. Any other may only show up once those are mended.
-- A condition that everybody meets gets no warning.
+  or the alternative, or to keep anyone from failing the group. Any other may only show up once those
+  are mended.
+- Whether an "at least one" group rules nobody out is judged on that group alone, against the declared
+  facts, even in an impossible award or alternative. The groups are those of the checklist, so
+  `a or (b or c)` is one group. One inside a group that gets this warning doesn't get it too.
+- Those warnings follow their award's other warnings, in the file's order.
+- A single condition that everybody meets gets no warning of its own, even an `in` with every choice.
+- Warnings are for staff alone. The checklist keeps every condition, even one that nobody can meet.
+- The search never gives up.
