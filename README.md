@@ -70,6 +70,8 @@ and can't be `fact`, `award`, `and`, `or`, `not` or `in`.
 - `from` and `to` can each be left out.
 - End the choices with `other` unless they cover every applicant.
 - Numbers look like `18`, `-2`, `3.50` or `40,000`, with up to 12 digits before the point and 6 after.
+- For a whole-number fact, a number with a point is an error, in its range or in a condition, even
+  `18.0`. For any other number fact, a point always starts the decimals, so `40.000` is forty.
 
 ### Awards
 

@@ -33,7 +33,8 @@ test "a declaration's mistakes have their places" {
     == "1:4: expected `yes`, or the fact's wording before the `:`, but found `number`"
   expect mistake_in([`a "A": number from 2 to 1.5`]) == "1:15: this range starts above its end"
   expect mistake_in([`a "A": whole number to 1.5`])
-    == "1:24: `1.5` isn't a whole number, as this fact requires"
+    == "1:24: `1.5` has a point; write a whole number with no point, and with commas for thousands"
+  expect mistake_in([`a "A": whole number from 0.0`]).starts_with("1:26: `0.0` has a point;")
   expect mistake_in([`a "A": one of "x",`])
     == "1:19: expected `other` or a choice in double quotes, but found the end of the file"
   expect mistake_in([`a: yes "Y"`]) == "1:11: expected `,`, but found the end of the file"

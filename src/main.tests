@@ -93,6 +93,20 @@ test "a mistake in a later award is pointed at, and no checklist is printed" wit
   })
 }
 
+test "a point is refused for a whole-number fact, in a condition or a range" with scenarios {
+  income = `fact income "Your income": whole number from 0`
+  (text, start) = each(
+    ("{income}\naward \"A\" \{ income <= 40.000 }\n", "in:2:23: error: `40.000`"),
+    ("{income} to 500.000\naward \"A\" \{ income <= 40,000 }\n", "in:1:51: error: `500.000`"),
+  )
+  with_file(text, () => {
+    run = run_command("in")
+    expect run.exit_code == 1 and run.stdout.is_empty()
+    expect run.stderr.lines()[0]
+      == "{start} has a point; write a whole number with no point, and with commas for thousands"
+  })
+}
+
 test "a mistake in a very long line still has its place" with scenarios {
   with_file(" ".repeat(200) + "$", () => {
     expect run_command("in")

@@ -35,7 +35,7 @@ const max_facts = 4
 pub const first_line = max_facts + 2
 
 const whole_numbers: List<Text> = [
-  "-999,999,999,999", "-1,000", "-3", "-2", "-1", "0", "1", "2", "3", "4", "5", "7.0", "999",
+  "-999,999,999,999", "-1,000", "-3", "-2", "-1", "0", "1", "2", "3", "4", "5", "7", "999",
   "1,000", "999999999999",
 ]
 

@@ -8,7 +8,7 @@ pub table Problem | message: Str {
   malformed       | "isn't a number; write one like 18, -2, 3.5 or 40,000"
   too_large       | "has more than 12 digits before the decimal point"
   too_precise     | "has more than 6 digits after the decimal point"
-  not_whole       | "isn't a whole number, as this fact requires"
+  has_point       | "has a point; write a whole number with no point, and with commas for thousands"
 }
 
 const max_whole_digits = 12
@@ -21,6 +21,10 @@ pub fn read(written: Str, is_whole: Bool) -> Number {
   }
 
   (before, after) = written.trim_prefix("-").cut('.')
+
+  // The point may be meant as a comma. This comes first, so that 1.000.000 gets the same advice.
+  if is_whole and after is not none { fail Problem.has_point }
+
   digits = before.replace(",", "")
   places = after else "0"
   if not (is_digits(digits) and is_digits(places) and has_regular_commas(before)) {
@@ -32,7 +36,6 @@ pub fn read(written: Str, is_whole: Bool) -> Number {
 
   whole = value_of(digits)
   millionths = value_of(places.pad_end(max_places, '0'))
-  if is_whole and millionths != 0 { fail Problem.not_whole }
 
   // `whole` and `millionths` have the written digits, moved so that there are six after the point.
   proof {

@@ -2,9 +2,14 @@ fn point(written: Str) -> Int { read(written, is_whole: false).point }
 
 test "a whole number is its own point" {
   expect read("-40,000", is_whole: true) == Number { point: -40_000, written: "-40,000" }
-  expect read("18.0", is_whole: true).point == 18
-  expect read("17.5", is_whole: true) fails :not_whole
 }
+
+test "a whole number can't have a point, whatever follows it" {
+  written = each("17.5", "18.0", "40.000", "-1,000.00", "18.", "1.000.000", "1.000,5", "1.0000000")
+  expect read(written, is_whole: true) fails :has_point
+}
+
+test "in any other number, a point starts the decimals" { expect point("40.000") == point("40") }
 
 test "spelling doesn't change a number" {
   expect point("3.5") == point("03.500") and point("1,000") == point("1000") and point("-0") == 0
