@@ -45,6 +45,15 @@ pub fn Item.conditions(self) -> List<Condition> {
   }
 }
 
+// Returns what it takes to fail the item.
+pub fn Item.opposite(self) -> Item {
+  match self {
+    :check(condition) => :check(condition.opposite())
+    :all(parts) => :any(parts.map(part => part.opposite()))
+    :any(parts) => :all(parts.map(part => part.opposite()))
+  }
+}
+
 pub fn of(rule: Rule) -> Item {
   // The checklist admits exactly the same applicants as the rule.
   claim every applicant: List<Int> { meets(result, applicant) == admits(rule, applicant) }

@@ -1,0 +1,48 @@
+import ./model
+import ./parser
+
+// Gives the lines of the item's conditions, counted from the rule's first.
+fn lines_of(item: Item) -> List<Int> {
+  item.conditions().map(condition => condition.place.line - 4)
+}
+
+fn found_in(rule: [Text]) -> Text {
+  file = parser.parse("{model.declared_facts} award \"A\" \{\n{rule.join("\n")} }")
+  of(file.facts, file.awards[0].rule)
+    .map(loophole => "{lines_of(loophole.group)} by {loophole.clashes.map(lines_of)}")
+    .join("; ")
+}
+
+test "a group that nobody can fail is found, however it's written" {
+  expect found_in(["age >= 2", "or age <= 3"]) == "[1, 2] by [[1, 2]]"
+  expect found_in(["not (age < 2", "and age > 3)"]) == "[1, 2] by [[1, 2]]"
+  expect found_in(["veteran", "or (age >= 2", "or age <= 3)"]) == "[1, 2, 3] by [[2, 3]]"
+}
+
+test "the declared facts say who could fail a group" {
+  expect found_in(["age <= 2", "or age >= 3"]) == "[1, 2] by [[1, 2]]"
+  expect found_in(["gpa <= 2", "or gpa >= 3"]) == ""
+  expect found_in(["veteran", "or gpa >= 0"]) == "[1, 2] by [[2]]"
+  expect found_in([`field = "Art"`, `or field = "Law"`]) == ""
+}
+
+test "conditions outside a group don't count" {
+  expect found_in(["age >= 3", "and (age >= 2", "or veteran)"]) == ""
+  expect found_in(["age > 9", "and (gpa > 2", "or veteran)"]) == ""
+  expect found_in(["age > 9", "and (not veteran", "or veteran)"]) == "[2, 3] by [[2, 3]]"
+}
+
+test "only a group of alternatives is a loophole" {
+  expect found_in([each("age <= 4", "age >= 1 and age <= 4", "not (age < 1 or age > 4)")]) == ""
+}
+
+test "a group is found inside one that someone can fail, but not inside another loophole" {
+  inner: List<Text> = ["and (veteran", "or not veteran))"]
+  expect found_in([Text("gpa > 3"), "or (age <= 3"] + inner) == "[3, 4] by [[3, 4]]"
+  expect found_in([Text("gpa > 3"), "or (age <= 4"] + inner) == "[1, 2, 3, 4] by [[2, 3, 4]]"
+}
+
+test "separate groups are found in order, and separate reasons are all given" {
+  expect found_in(["(gpa > 1", "or gpa < 2)", "and (veteran", "or not veteran", "or age < 9)"])
+    == "[1, 2] by [[1, 2]]; [3, 4, 5] by [[5], [3, 4]]"
+}
