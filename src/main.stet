@@ -1,6 +1,7 @@
 // eligibility [FILE]
 //
-// Prints a checklist for each award in a rule file, and warns of conditions that nobody could meet.
+// Prints a checklist for each award in a rule file, and warns of conditions that nobody could meet
+// and of groups that nobody could fail.
 import cli
 import io
 import printf
@@ -11,7 +12,8 @@ import ./tokens { Mistake }
 import ./warnings
 import ./wording
 
-// Prints scholarship rules as checklists, and warns of conditions that nobody could meet.
+// Prints scholarship rules as checklists, and warns of conditions that nobody could meet
+// and of "at least one" groups that nobody could fail.
 // Reads standard input if there's no FILE.
 data Options { file: cli.File? }
 

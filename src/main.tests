@@ -81,6 +81,169 @@ test "warnings go to standard error, and the checklists keep every condition" wi
   with_file(clashing, () => { expect run_command("in") == CommandResult { stdout, stderr } })
 }
 
+test "a contradiction under a `not` rules nobody out" with scenarios {
+  text = """
+    fact age "Your age": whole number from 0 to 120
+    fact gpa "Your GPA": number from 0 to 4.0
+    award "A" \{ gpa >= 3.0 and not (age < 18 and age > 65) }
+
+    """
+  stdout = """
+    A
+    =
+    You are eligible if all of these are true:
+      [ ] Your GPA is at least 3.0
+      [ ] At least one of these is true:
+          [ ] Your age is at least 18
+          [ ] Your age is at most 65
+
+    """
+  stderr = """
+
+    in:3:33: warning: a requirement of "A" rules nobody out
+      Nobody can fail the group of 2 conditions from line 3, column 33.
+      No applicant can meet all of these:
+        - Your age is less than 18 (line 3, column 33)
+        - Your age is more than 65 (line 3, column 46)
+      Line 1 says that `age` is a whole number from 0 to 120.
+
+    """
+  with_file(text, () => { expect run_command("in") == CommandResult { stdout, stderr } })
+}
+
+test "a whole award can rule nobody out, by just some of its conditions" with scenarios {
+  text = """
+    fact age "Your age": whole number from 0 to 120
+    fact veteran: yes "You are a veteran", no "You are not a veteran"
+    award "A" \{ veteran or age <= 20 or age >= 21 }
+
+    """
+  stdout = """
+    A
+    =
+    You are eligible if at least one of these is true:
+      [ ] You are a veteran
+      [ ] Your age is at most 20
+      [ ] Your age is at least 21
+
+    """
+  stderr = """
+
+    in:3:13: warning: a requirement of "A" rules nobody out
+      Nobody can fail the group of 3 conditions from line 3, column 13.
+      No applicant can meet all of these:
+        - Your age is more than 20 (line 3, column 24)
+        - Your age is less than 21 (line 3, column 37)
+      Line 1 says that `age` is a whole number from 0 to 120.
+
+    """
+  with_file(text, () => { expect run_command("in") == CommandResult { stdout, stderr } })
+}
+
+test "`!=` one choice or `!=` another rules nobody out" with scenarios {
+  text = """
+    fact field "Your field": one of "Art", "Law"
+    award "A" \{ field != "Art" or field != "Law" }
+
+    """
+  stdout = """
+    A
+    =
+    You are eligible if at least one of these is true:
+      [ ] Your field is not "Art"
+      [ ] Your field is not "Law"
+
+    """
+  stderr = """
+
+    in:2:13: warning: a requirement of "A" rules nobody out
+      Nobody can fail the group of 2 conditions from line 2, column 13.
+      No applicant can meet all of these:
+        - Your field is "Art" (line 2, column 13)
+        - Your field is "Law" (line 2, column 31)
+      Line 1 says that `field` is always one of its listed choices.
+
+    """
+  with_file(text, () => { expect run_command("in") == CommandResult { stdout, stderr } })
+}
+
+test "one condition can keep a nested group from ruling anyone out" with scenarios {
+  text = """
+    fact age "Your age": whole number from 0 to 120
+    fact gpa "Your GPA": number from 0 to 4.0
+    fact veteran: yes "You are a veteran", no "You are not a veteran"
+    award "A" \{
+      age >= 25
+      or (age >= 18 and (veteran or not gpa > 35))
+    }
+
+    """
+  stdout = """
+    A
+    =
+    You are eligible if at least one of these is true:
+      [ ] Your age is at least 25
+      [ ] All of these are true:
+          [ ] Your age is at least 18
+          [ ] At least one of these is true:
+              [ ] You are a veteran
+              [ ] Your GPA is at most 35
+
+    """
+  stderr = """
+
+    in:6:22: warning: a requirement of "A" rules nobody out
+      Nobody can fail the group of 2 conditions from line 6, column 22.
+      No applicant can meet this:
+        - Your GPA is more than 35 (line 6, column 37)
+      Line 2 says that `gpa` is a number from 0 to 4.0.
+
+    """
+  with_file(text, () => { expect run_command("in") == CommandResult { stdout, stderr } })
+}
+
+test "a group is judged alone, and a single condition isn't judged" with scenarios {
+  text = """
+    fact age "Your age": whole number from 0 to 120
+    fact gpa "Your GPA": number from 0 to 4.0
+    fact veteran: yes "You are a veteran", no "You are not a veteran"
+    award "A" \{ age >= 18 and (age >= 16 or veteran) and gpa <= 4.0 }
+
+    """
+  stdout = """
+    A
+    =
+    You are eligible if all of these are true:
+      [ ] Your age is at least 18
+      [ ] At least one of these is true:
+          [ ] Your age is at least 16
+          [ ] You are a veteran
+      [ ] Your GPA is at most 4.0
+
+    """
+  with_file(text, () => { expect run_command("in") == CommandResult { stdout } })
+}
+
+test "a group with a gap between its alternatives gets no warning" with scenarios {
+  text = """
+    fact gpa "Your GPA": number from 0 to 4.0
+    fact field "Your field": one of "Art", "Law", other
+    award "A" \{ gpa <= 2.000 or gpa >= 3 or field = "Art" or field = "Law" }
+
+    """
+  stdout = """
+    A
+    =
+    You are eligible if at least one of these is true:
+      [ ] Your GPA is at most 2.000
+      [ ] Your GPA is at least 3
+      [ ] Your field is "Art"
+      [ ] Your field is "Law"
+
+    """
+  with_file(text, () => { expect run_command("in") == CommandResult { stdout } })
+}
+
 test "a mistake in a later award is pointed at, and no checklist is printed" with scenarios {
   with_file(concat([nursing, "award \"奖\" \{\tage >= }\n"]), () => {
     stderr = """

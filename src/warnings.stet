@@ -1,5 +1,6 @@
 // Words the warnings about an award, for the staff who keep its file.
 import ./checklist { Item }
+import ./loopholes { Loophole }
 import ./review { DeadEnd }
 import ./rules { Award, Fact, Place }
 import ./wording
@@ -9,17 +10,20 @@ pub data Warning { place: Place, message: Text }
 
 pub fn about(facts: [Fact], award: Award) -> List<Warning> {
   // Each finding gets one warning.
-  claim result.size
+  claim result.size - loopholes.of(facts, award.rule).size
     == if review.of(facts, award.rule) is :possible(dead_ends) { dead_ends.size } else { 1 }
   claim terminates
 
-  match review.of(facts, award.rule) {
+  contradictions: List<Warning> = match review.of(facts, award.rule) {
     :impossible(clashes) => {
       message = "nobody can qualify for \"{award.title}\"{explained(facts, clashes)}"
       [Warning { place: award.place, message }]
     }
     :possible(dead_ends) => dead_ends.map(dead => about_dead_end(facts, award.title, dead))
   }
+
+  found = loopholes.of(facts, award.rule)
+  contradictions + found.map(loophole => about_loophole(facts, award.title, loophole))
 }
 
 fn about_dead_end(facts: [Fact], title: Str, dead: DeadEnd) -> Warning {
@@ -34,6 +38,15 @@ fn about_dead_end(facts: [Fact], title: Str, dead: DeadEnd) -> Warning {
 
   message = "{heading}\n  The impossible alternative is {extent} {cited(place)}."
   Warning { place, message: message + explained(facts, dead.clashes) }
+}
+
+fn about_loophole(facts: [Fact], title: Str, loophole: Loophole) -> Warning {
+  conditions = loophole.group.conditions()
+  place = conditions[0].place
+  heading = "a requirement of \"{title}\" rules nobody out"
+  group = "the group of {conditions.size} conditions from {cited(place)}"
+  message = "{heading}\n  Nobody can fail {group}."
+  Warning { place, message: message + explained(facts, loophole.clashes) }
 }
 
 fn cited(place: Place) -> Text { "line {place.line}, column {place.column}" }

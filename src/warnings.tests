@@ -6,6 +6,12 @@ fn warnings_in(text: Str) -> List<Warning> {
   about(file.facts, file.awards[0])
 }
 
+fn is_of_loophole(warning: Warning) -> Bool { warning.message.starts_with("a requirement of") }
+
+fn contradictions_in(text: Str) -> List<Warning> {
+  warnings_in(text).filter(warning => not is_of_loophole(warning))
+}
+
 fn message_for(kind: Str, rule: Str) -> Text {
   warnings_in("fact x \"X\": {kind}\naward \"A\" \{\n{rule} }")[0].message
 }
@@ -31,6 +37,14 @@ test "a clash names the declaration that limits its fact" {
   expect message_for("whole number", "x > 1 and x < 2").ends_with("`x` is a whole number.")
   expect message_for("number from 0", "x < 0").ends_with("`x` is a number that's at least 0.")
   expect message_for("number to 4.0", "x > 4").ends_with("`x` is a number that's at most 4.0.")
+}
+
+test "groups that rule nobody out come last, even inside what's impossible" {
+  impossible = "(x > 1 or x < 2) and (x > 3 or x < 4) and x < 0"
+  rule = each("({impossible})", "({impossible}) or x = 1")
+  found = warnings_in("fact x \"X\": number from 0\naward \"A\" \{\n{rule} }")
+  expect found.map(is_of_loophole) == [false, true, true]
+  expect found[1..].map(warning => warning.place.column) == [3, 24]
 }
 
 fn numbers_from(start: Int, count: Int) -> List<Int> { List.filled_by(count, at => start + at) }
@@ -59,7 +73,7 @@ fn is_open(world: World, lines: [Int], required: [Int]) -> Bool {
 
 test "warnings cover just the conditions by which nobody can qualify" (seed: u64) {
   for world in model.worlds(seed) {
-    found = warnings_in(world.file())
+    found = contradictions_in(world.file())
     lines = all_lines(world)
     usable = Set.of(world.everyone.flat_map(person => world.formula.lines_used(person, lines)))
     expect found.flat_map(warning => lines_blamed(world, warning))
@@ -71,7 +85,7 @@ test "warnings cover just the conditions by which nobody can qualify" (seed: u64
 
 test "each printed clash is impossible, is to blame, and has no spare condition" (seed: u64) {
   for world in model.worlds(seed) {
-    for warning in warnings_in(world.file()) {
+    for warning in contradictions_in(world.file()) {
       blamed = lines_blamed(world, warning)
       clashes = warning.message.split_text("No applicant").list()[1..]
       expect not clashes.is_empty()
@@ -104,7 +118,7 @@ test "a clash cites each condition where the file has it, in the checklist's wor
       citations.push("{sentences[at]} (line {model.first_line + at}, column {column})")
     }
 
-    for warning in warnings_in(text) {
+    for warning in contradictions_in(text) {
       for line in warning.message.lines() {
         if line.cut_text("- Fact ").1 is some(citation) { expect citations.has(citation) }
       }
