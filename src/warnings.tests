@@ -1,4 +1,4 @@
-import ./model { World }
+import ./model { Formula, World }
 import ./parser
 
 fn warnings_in(text: Str) -> List<Warning> {
@@ -83,22 +83,31 @@ test "warnings cover just the conditions by which nobody can qualify" (seed: u64
   }
 }
 
+// A clash as it reads, with the lines that it cites.
+data PrintedClash { formula: Formula, lines: List<Int> }
+
+fn clashes_in(warning: Warning) -> List<PrintedClash> {
+  warning.message.split_text("No applicant").list()[1..].map(clash => {
+    items = clash.lines().filter(line => line.trim().starts_with("- "))
+    heading = "No applicant{clash.lines()[0]}"
+    PrintedClash {
+      formula: model.read_back([heading[..]] + items.map(line => line.cut_text(" (line").0)),
+      lines: items.filter_map(line => number_after(line, "(line ")),
+    }
+  })
+}
+
 test "each printed clash is impossible, is to blame, and has no spare condition" (seed: u64) {
   for world in model.worlds(seed) {
     for warning in contradictions_in(world.file()) {
       blamed = lines_blamed(world, warning)
-      clashes = warning.message.split_text("No applicant").list()[1..]
+      clashes = clashes_in(warning)
       expect not clashes.is_empty()
       for clash in clashes {
-        items = clash.lines().filter(line => line.trim().starts_with("- "))
-        heading = "No applicant{clash.lines()[0]}"
-        as_read = model.read_back([heading[..]] + items.map(line => line.cut_text(" (line").0))
-        expect not world.everyone.any(person => as_read.admits(person))
-
-        lines = items.filter_map(line => number_after(line, "(line "))
-        expect not is_open(world, blamed, lines)
-        for spare in lines {
-          expect is_open(world, blamed, lines.filter(line => line != spare))
+        expect not world.everyone.any(person => clash.formula.admits(person))
+        expect not is_open(world, blamed, clash.lines)
+        for spare in clash.lines {
+          expect is_open(world, blamed, clash.lines.filter(line => line != spare))
         }
       }
     }
@@ -124,4 +133,84 @@ test "a clash cites each condition where the file has it, in the checklist's wor
       }
     }
   }
+}
+
+// A part of a printed checklist. Its conditions are on one line each, from `start` on.
+data Part { formula: Formula, start: Int }
+
+fn conditions_of(formula: Formula) -> List<Formula> {
+  if formula is :all(parts) | :any(parts) { parts.flat_map(conditions_of) } else { [formula] }
+}
+
+// Finds the outermost "at least one" groups that nobody fails, by trying everyone.
+fn groups_nobody_fails(world: World, part: Part) -> List<Part> {
+  if part.formula is :any(_) and world.everyone.all(person => part.formula.admits(person)) {
+    return [part]
+  }
+
+  var found = List<Part>(), start = part.start
+  if part.formula is :all(inner) | :any(inner) {
+    for formula in inner {
+      found.append(groups_nobody_fails(world, Part { formula, start }))
+      start += conditions_of(formula).size
+    }
+  }
+
+  found
+}
+
+fn expected_loopholes(world: World) -> List<Part> {
+  printed = wording.checklists(parser.parse(world.file()))
+  formula = model.read_back(printed.lines()[2..])
+  groups_nobody_fails(world, Part { formula, start: model.first_line })
+}
+
+test "just the outermost groups that nobody fails are reported, last and in order" (seed: u64) {
+  for world in model.worlds(seed) {
+    found = warnings_in(world.file())
+    last = found[found.count(warning => not is_of_loophole(warning))..]
+    groups = expected_loopholes(world)
+    expect last.size == groups.size
+    for at, group in groups {
+      column = world.file().lines()[group.start - 1].find_or_end('f') + 1
+      count = conditions_of(group.formula).size
+      expect last[at].place == Place { line: group.start, column }
+      expect last[at].message.lines()[1]
+        == "  Nobody can fail the group of {count} conditions from line {group.start}, column {column}."
+    }
+  }
+}
+
+// Whether anyone fails the group if only the conditions on these lines can be ticked.
+fn can_be_failed(world: World, group: Part, lines: [Int]) -> Bool {
+  failing = Formula.negated(group.formula)
+  required = lines.map(line => line - group.start + model.first_line)
+  world.everyone.any(person => not failing.lines_used(person, required).is_empty())
+}
+
+test "a group's clash has the opposites of just the conditions that let everyone in" (seed: u64) {
+  for world in model.worlds(seed) {
+    found = warnings_in(world.file()).filter(is_of_loophole)
+    for at, group in expected_loopholes(world) {
+      own = conditions_of(group.formula)
+      clashes = clashes_in(found[at])
+      expect not clashes.is_empty()
+      for clash in clashes {
+        expect not world.everyone.any(person => clash.formula.admits(person))
+        expect not can_be_failed(world, group, clash.lines)
+        for index, shown in conditions_of(clash.formula) {
+          line = clash.lines[index]
+          expect can_be_failed(world, group, clash.lines.filter(other => other != line))
+
+          original = own[line - group.start]
+          expect world.everyone.all(person => shown.admits(person) != original.admits(person))
+        }
+      }
+    }
+  }
+}
+
+test "the worlds reach awards with several groups that nobody fails" {
+  drawn = List.filled_by(10, seed => model.worlds(u64(seed))).flat_map(batch => copy batch)
+  expect drawn.any(world => expected_loopholes(world).size > 1)
 }
