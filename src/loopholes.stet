@@ -16,7 +16,9 @@ pub fn of(facts: [Fact], rule: Rule) -> List<Loophole> {
 
 fn loopholes_in(facts: [Fact], item: Item, edit candidate: List<Int>) -> List<Loophole> {
   if item is :any(_) {
-    found = clashes.find(facts, item.opposite(), edit candidate)
+    failing = item.opposite()
+    move_toward(facts, failing, edit candidate)
+    found = clashes.find(facts, failing, edit candidate)
     if not found.is_empty() { return [Loophole { group: item, clashes: found }] }
   }
 
@@ -26,4 +28,12 @@ fn loopholes_in(facts: [Fact], item: Item, edit candidate: List<Int>) -> List<Lo
   }
 
   loopholes
+}
+
+// Has the candidate meet each part in turn. If the parts have little to do with each other, that
+// meets them all, and the search needn't go through a long list again for each. It only affects
+// speed.
+fn move_toward(facts: [Fact], item: Item, edit candidate: List<Int>) {
+  :all(parts) = item else return
+  for part in parts { _ = search.can_be_met(facts, part, edit candidate) }
 }

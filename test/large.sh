@@ -62,3 +62,34 @@ expect_count 500 err '- Choice is not'
 { repeat 500 'f1 != @ and'; echo '(f2 = 1 or (f1 >= 1 and f1 <= 500))'; } | run
 expect_count 1 err 'another remains'
 expect_count 502 err '- Fact 1 '
+
+# Only someone who misses each of 10,000 alternatives fails this group.
+{ repeat 9999 'f@ < 3 or'; echo 'f10000 < 3'; } | run
+expect_count 0 err 'warning'
+
+# Two alternatives among 10,000 let everyone in.
+{ repeat 10000 'f@ < 3 or'; echo 'f2500 > 1'; } | run
+expect_count 1 err 'Nobody can fail the group of 10001 conditions'
+expect_count 2 err '- Fact'
+expect_count 2 err '- Fact 2500 '
+
+# Each of 2,001 choices is an alternative, so it takes them all to let everyone in.
+{ repeat 2000 'c = "c@" or'; echo 'f1 > 0 or c = "last"'; } | run "$(choices 2000 '"last"')"
+expect_count 1 err 'rules nobody out'
+expect_count 2001 err '- Choice is not'
+expect_count 0 err '- Fact'
+
+# Each of 500 groups rules nobody out.
+{ repeat 500 '(f@ < 3 or f@ > 1) and'; echo 'f999 = 1'; } | run
+expect_count 500 err 'rules nobody out'
+
+# Only the innermost group rules nobody out, and it's as deep as it may be.
+{ repeat 100 'f@ < 1 or (f@ > 2 and ('; echo 'f999 < 3 or f999 > 1'; repeat 100 '))'; } | run
+expect_count 1 err 'warning'
+expect_count 1 err 'Nobody can fail the group of 2 conditions'
+
+# Two overlapping lists of 1,000 get no warnings if they're written with `in`, as README.md advises.
+echo "c in ($(seq -f '"c%g"' -s , 1000)) and c in ($(seq -f '"c%g"' -s , 901 1900))" |
+  run "$(choices 2000 other)"
+expect_count 2 out '[ ] Choice'
+expect_count 0 err 'warning'
