@@ -1,20 +1,73 @@
 // Finds the "at least one" groups that rule nobody out.
-import ./checklist { Item }
+import ./blame { all_explain }
+import ./checklist { Item, is_opposite_of, meets }
 import ./clashes
-import ./rules { Fact, Rule }
+import ./rules { Fact, Rule, admits, is_possible }
 import ./search
 
 // A group of alternatives that nobody can fail. The clashes are in what it would take to fail it,
 // so their conditions are the opposites of the group's.
 pub data Loophole { group: Item, clashes: List<Item> }
 
+spec fn rules_nobody_out(facts: [Fact], group: Item) -> Bool {
+  group is :any(_) and every applicant: List<Int> {
+    if is_possible(facts, applicant) { meets(group, applicant) }
+  }
+}
+
+// The item is `outer` itself, or is inside it at any depth.
+spec fn is_within(item: Item, outer: Item) -> Bool {
+  item == outer or match outer {
+    :check(_) => false
+    :all(parts) | :any(parts) => any part in parts { is_within(item, part) }
+  }
+}
+
+spec fn is_rightly_reported(facts: [Fact], loophole: Loophole) -> Bool {
+  rules_nobody_out(facts, loophole.group) and any failing: Item {
+    is_opposite_of(failing, loophole.group) and all_explain(facts, loophole.clashes, [failing])
+  }
+}
+
+spec fn none_missed(facts: [Fact], loopholes: [Loophole], whole: Item) -> Bool {
+  every group: Item {
+    if is_within(group, whole) and rules_nobody_out(facts, group) {
+      any loophole in loopholes { is_within(group, loophole.group) }
+    }
+  }
+}
+
 // Lists the loopholes in a rule's checklist in order, apart from those that are inside another.
 pub fn of(facts: [Fact], rule: Rule) -> List<Loophole> {
+  // A loophole is an "at least one" group of the checklist that no possible applicant fails. Each
+  // of its clashes has just enough of the group's own conditions, turned around, to show that.
+  claim every loophole in result {
+    is_within(loophole.group, checklist.of(rule)) and is_rightly_reported(facts, loophole)
+  }
+
+  // Every such group is reported, or is inside one that is.
+  claim none_missed(facts, result, checklist.of(rule))
+
+  // If a rule with alternatives at the top lets everyone in, that never goes unreported.
+  claim if result.is_empty() and checklist.of(rule) is :any(_) {
+    any applicant: List<Int> {
+      is_possible(facts, applicant) and not admits(rule, applicant)
+    }
+  }
+
   var candidate = search.first_candidate(facts)
   loopholes_in(facts, checklist.of(rule), edit candidate)
 }
 
 fn loopholes_in(facts: [Fact], item: Item, edit candidate: List<Int>) -> List<Loophole> {
+  proved require is_possible(facts, candidate)
+  claim is_possible(facts, candidate)
+  claim every loophole in result {
+    is_within(loophole.group, item) and is_rightly_reported(facts, loophole)
+  }
+
+  claim none_missed(facts, result, item)
+
   if item is :any(_) {
     failing = item.opposite()
     move_toward(facts, failing, edit candidate)
@@ -34,6 +87,9 @@ fn loopholes_in(facts: [Fact], item: Item, edit candidate: List<Int>) -> List<Lo
 // meets them all, and the search needn't go through a long list again for each. It only affects
 // speed.
 fn move_toward(facts: [Fact], item: Item, edit candidate: List<Int>) {
+  proved require is_possible(facts, candidate)
+  claim is_possible(facts, candidate)
+
   :all(parts) = item else return
   for part in parts { _ = search.can_be_met(facts, part, edit candidate) }
 }
