@@ -1,7 +1,7 @@
 # eligibility
 
 Reads a file of scholarship rules, prints each award as a checklist that students can read, and warns
-of conditions that nobody could meet.
+of conditions that nobody could meet and of "at least one" groups that nobody could fail.
 
     stet build                          # builds tmp/main
     tmp/main examples/nursing.rules     # with no file, it reads standard input
@@ -87,9 +87,13 @@ Join conditions with `and` or with `or`, and group them in parentheses. To mix t
 use parentheses: `a and b or c` is an error. `not` applies to the one condition or group after it.
 Parentheses and `not` can be nested 200 deep.
 
+Write a long list, such as ZIP codes, as a choice with `in`, as in `zip in ("60601", "60602")`. Two
+overlapping lists of 1,000 written that way get no warnings. If you require two `or` lists instead,
+each code that's in only one of them gets a warning, since nobody can qualify by it.
+
 ## Warnings
 
-`tmp/main examples/clashing.rules` shows both kinds:
+`tmp/main examples/clashing.rules` shows the two kinds about what nobody can meet:
 
     examples/clashing.rules:6:8: warning: one way to qualify for "Returning Student Grant" is impossible, but another remains
       The impossible alternative is the condition at line 6, column 8.
@@ -108,6 +112,21 @@ A warning words each condition as the checklist does, so one that's under a `not
 like `gpa > 3.5` above. It lists only conditions that the clash needs, so run the command again after
 mending one, in case it hid another.
 
+The third kind is about an "at least one of these" group that every possible applicant meets, such as
+`age >= 21 or age <= 35`, or `not (age < 18 and age > 65)`:
+
+    a.rules:3:33: warning: a requirement of "A" rules nobody out
+      Nobody can fail the group of 2 conditions from line 3, column 33.
+      No applicant can meet all of these:
+        - Your age is less than 18 (line 3, column 33)
+        - Your age is more than 65 (line 3, column 46)
+      Line 1 says that `age` is a whole number from 0 to 120.
+
+It shows why failing the group is impossible, so each condition is the opposite of its line in the
+checklist. A group is judged alone, against the declared facts, so
+`age >= 18 and (age >= 16 or veteran)` gets no warning. Nor does a single condition that everybody
+meets.
+
 The search for clashes is exact and always ends, but has no time limit. The checklists are printed
 before it starts.
 
@@ -116,6 +135,8 @@ before it starts.
 | Hundreds of nested conditions | usually under a second |
 | A plain list of 10,000 conditions, or a clash of 2,000 on one fact | about a second |
 | Two tables of 500 rows that contradict each other | a few seconds, or a minute for 2,000 rows |
+| A table of 1,000 rows that lets everyone in | a few seconds, or half a minute for 4,000 rows |
+| An `or` list of 2,000 `!=` conditions, any two of which let everyone in | about a second, or 20 for 10,000 |
 | Two `or` lists of 1,000 numbers that have few in common | minutes, as nearly every number gets a long warning |
 | A logic puzzle with over a hundred interlocking groups | minutes, or far longer |
 
@@ -128,16 +149,23 @@ The proofs start from the rule as it was parsed, and stop before it's put into w
 - A checklist's conditions and groups admit exactly the same applicants as the rule.
 - It has each of the rule's conditions, turned around where it's negated, and no others.
 
-**Warnings** (src/review.stet, whose terms are in src/blame.stet)
+**Contradictions** (src/review.stet, whose terms are in src/blame.stet)
 
 - An award is found impossible exactly when the rule admits no possible applicant. So one impossible
   alternative never condemns an award that has another way to qualify.
 - Nobody can qualify by an alternative that's blamed. If the award is possible, every alternative by
   which nobody can qualify is blamed, or is inside one that is.
-- There are as many warnings as findings. Each finding has at least one clash, and no possible
-  applicant could meet any clash.
+- Each finding has at least one clash, and no possible applicant could meet any clash.
 - A clash has only the award's own conditions. They would rule out the award, or the blamed
   alternative, even if all its other conditions were waived, and no fewer of them would.
+
+**Requirements that rule nobody out** (src/loopholes.stet)
+
+- Each finding is an "at least one" group of the checklist that no possible applicant could fail.
+- Every such group is found, or is inside one that is.
+- Each finding has at least one clash, and no possible applicant could meet any clash.
+- A clash has only the group's own conditions, turned around. Those conditions would let everyone in
+  even if none of the group's others could be ticked, and no fewer of them would.
 
 **Numbers and choices** (src/scale.stet and src/well_formed.stet)
 
@@ -153,6 +181,7 @@ The proofs above treat each answer as a point on its fact's scale.
 **The command**
 
 - No checklist is printed unless the parser has accepted the file.
+- As many warnings are worded for an award as there are findings, of all three kinds.
 - It never exits with 0 after failing to write a warning.
 - Parsing, wording the checklists and working out the warnings all come to an end. That doesn't say
   how soon, or rule out ending in a crash.
@@ -168,7 +197,9 @@ Only tested:
   applicant.
 - That the command prints what was worked out, and its exit codes.
 - That a clash is grouped as the checklist is, and that no alternative is reported twice.
-- That separate clashes are all listed, where each is enough to rule out the award or the alternative.
+- That a group inside one that rules nobody out isn't reported too, and that these warnings come in
+  the file's order, after the award's others, which they leave as they are.
+- That separate clashes are all listed, where each is enough by itself.
 - That it doesn't crash. Indexes and arithmetic that the compiler can't prove safe are checked at run
   time, and a failed check stops the command.
 - That very large files finish (test/large.sh and test/tables.sh). The times above were measured by
