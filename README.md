@@ -135,6 +135,7 @@ before it starts.
 | Hundreds of nested conditions | usually under a second |
 | A plain list of 10,000 conditions, or a clash of 2,000 on one fact | about a second |
 | Two tables of 500 rows that contradict each other | a few seconds, or a minute for 2,000 rows |
+| An `or` list of a fact's 10,000 lowest answers, in falling order | two seconds, or 40 for 50,000 |
 | A table of 1,000 rows that lets everyone in | a few seconds, or half a minute for 4,000 rows |
 | An `or` list of 2,000 `!=` conditions, any two of which let everyone in | about a second, or 20 for 10,000 |
 | Two `or` lists of 1,000 numbers that have few in common | minutes, as nearly every number gets a long warning |
