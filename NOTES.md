@@ -13,8 +13,13 @@ None.
 5. If my file has a mistake, I'm shown where, and no checklist is printed, not even part of one.
 6. I'm told that a requirement rules nobody out only if no possible applicant could fail it, and I'm
    shown just the conditions that make it so.
-7. Every "at least one" group that nobody can fail is reported, or is inside one that is.
+7. Every "at least one" group or counted group that nobody can fail is reported, or is inside one
+   that is.
 8. A warning that a requirement rules nobody out never changes or replaces another warning.
+9. A counted group admits exactly the applicants who meet that many of its parts, in the file and on
+   the checklist, however it's nested or negated.
+10. Rules 2 to 8 cover counted groups too. Each of their parts is an alternative, so one impossible
+    part never condemns an award while enough others remain.
 
 ## Other rules
 - Facts are independent: any mix of possible answers is a possible applicant. A fact can't be
@@ -32,16 +37,23 @@ None.
 - Control characters other than tabs are refused, even in comments. A run of spaces in quotes counts
   as one, and those at the ends are dropped.
 - A number is printed as it was written.
-- The alternatives are those of the checklist, so the parts of `not (a and b)` are alternatives.
+- A counted group's count is read as any whole number is, so `2.0` is refused. A mistake in its list
+  is reported ahead of a count that's out of range.
+- A comma only ends a number inside a counted group's list. Anywhere else, `40,` is a malformed number.
+- The alternatives are those of the checklist, so the parts of `not (a and b)` are alternatives, and
+  so are those of `at most 1 of (a, b, c)`, turned around. The parts of a counted group that needs
+  them all aren't, and that group never gets the warning that it rules nobody out.
+- A part that's written twice is two conditions, so a clash that needs both lists both.
 - An alternative that clashes only with conditions outside it gets a warning.
 - Alternatives inside an impossible award or alternative aren't reported as impossible themselves. So
   a contradiction that isn't why it's impossible may only show up once it's mended.
 - A warning lists several clashes if they share no condition, and each is enough to rule out the award
   or the alternative, or to keep anyone from failing the group. Any other may only show up once those
   are mended.
-- Whether an "at least one" group rules nobody out is judged on that group alone, against the declared
-  facts, even in an impossible award or alternative. The groups are those of the checklist, so
-  `a or (b or c)` is one group. One inside a group that gets this warning doesn't get it too.
+- Whether an "at least one" group or a counted group rules nobody out is judged on that group alone,
+  against the declared facts, even in an impossible award or alternative. The groups are those of the
+  checklist, so `a or (b or c)` is one group. One inside a group that gets this warning doesn't get it
+  too.
 - Those warnings follow their award's other warnings, in the file's order.
 - A single condition that everybody meets gets no warning of its own, even an `in` with every choice.
 - Warnings are for staff alone. The checklist keeps every condition, even one that nobody can meet.
