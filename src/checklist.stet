@@ -1,7 +1,11 @@
 // Turns a rule into a checklist, which has no negated groups for a student to untangle.
 import ./rules { Condition, Place, Rule, admits, holds, states }
 
-pub type Item = check(Condition) | all(List<Item>) | any(List<Item>)
+pub type Item =
+  | check(Condition)
+  | all(List<Item>)
+  | any(List<Item>)
+  | at_least(count: Int, parts: List<Item>)
 
 // This is what it means for an applicant to tick an item.
 pub spec fn meets(item: Item, applicant: [Int]) -> Bool {
@@ -9,6 +13,7 @@ pub spec fn meets(item: Item, applicant: [Int]) -> Bool {
     :check(condition) => holds(condition, applicant)
     :all(parts) => every part in parts { meets(part, applicant) }
     :any(parts) => any part in parts { meets(part, applicant) }
+    :at_least(count, parts) => parts.count(part => meets(part, applicant)) >= count
   }
 }
 
@@ -18,6 +23,7 @@ pub spec fn meets_only(item: Item, required: Set<Place>, applicant: [Int]) -> Bo
     :check(condition) => holds(condition, applicant) or not required.has(condition.place)
     :all(parts) => every part in parts { meets_only(part, required, applicant) }
     :any(parts) => any part in parts { meets_only(part, required, applicant) }
+    :at_least(count, parts) => parts.count(part => meets_only(part, required, applicant)) >= count
   }
 }
 
@@ -27,20 +33,24 @@ spec fn misses_only(item: Item, counted: Set<Place>, applicant: [Int]) -> Bool {
     :check(condition) => not (holds(condition, applicant) and counted.has(condition.place))
     :all(parts) => any part in parts { misses_only(part, counted, applicant) }
     :any(parts) => every part in parts { misses_only(part, counted, applicant) }
+    :at_least(count, parts) =>
+      parts.size - parts.count(part => misses_only(part, counted, applicant)) < count
   }
 }
 
 pub spec fn includes(item: Item, condition: Condition) -> Bool {
   match item {
     :check(own) => own == condition
-    :all(parts) | :any(parts) => any part in parts { includes(part, condition) }
+    :all(parts) | :any(parts) | :at_least(_, parts) => any part in parts {
+      includes(part, condition)
+    }
   }
 }
 
 pub spec fn parts_of(item: Item) -> [Item] {
   match item {
     :check(_) => []
-    :all(parts) | :any(parts) => parts
+    :all(parts) | :any(parts) | :at_least(_, parts) => parts
   }
 }
 
@@ -50,7 +60,7 @@ pub fn Item.conditions(self) -> List<Condition> {
 
   match self {
     :check(condition) => [condition]
-    :all(parts) | :any(parts) => parts.flat_map(part => part.conditions())
+    :all(parts) | :any(parts) | :at_least(_, parts) => parts.flat_map(part => part.conditions())
   }
 }
 
@@ -58,7 +68,7 @@ pub fn Item.conditions(self) -> List<Condition> {
 spec fn denies(item: Item, condition: Condition) -> Bool {
   match item {
     :check(own) => own.opposite() == condition
-    :all(parts) | :any(parts) => any part in parts { denies(part, condition) }
+    :all(parts) | :any(parts) | :at_least(_, parts) => any part in parts { denies(part, condition) }
   }
 }
 
@@ -82,6 +92,7 @@ pub fn Item.opposite(self) -> Item {
     :check(condition) => :check(condition.opposite())
     :all(parts) => :any(parts.map(part => part.opposite()))
     :any(parts) => :all(parts.map(part => part.opposite()))
+    :at_least(count, parts) => :at_least(parts.size - count + 1, parts.map(part => part.opposite()))
   }
 }
 
@@ -118,6 +129,10 @@ fn translate(rule: Rule, is_negated: Bool) -> Item {
     :any(parts) => {
       items = translate_each(parts, is_negated)
       if is_negated { all_of(items) } else { any_of(items) }
+    }
+    :at_least(count, parts) => {
+      needed = if is_negated { parts.size - count + 1 } else { count }
+      at_least_of(needed, translate_each(parts, is_negated))
     }
   }
 }
@@ -194,4 +209,28 @@ pub fn any_of(take items: List<Item>) -> Item {
   }
 
   if parts.size == 1 { parts.remove(0) } else { :any(parts) }
+}
+
+// Makes a group that needs `count` of the items. If that's one of them or all of them, it's an
+// ordinary group. Otherwise nothing is merged, since that would change what's counted.
+pub fn at_least_of(count: Int, take items: List<Item>) -> Item {
+  claim every applicant: List<Int> {
+    meets(result, applicant) == (items.count(item => meets(item, applicant)) >= count)
+  }
+
+  claim every condition: Condition {
+    includes(result, condition) == any item in items { includes(item, condition) }
+  }
+
+  claim every required: Set<Place> {
+    every applicant: List<Int> {
+      meets_only(result, required, applicant)
+        == (items.count(item => meets_only(item, required, applicant)) >= count)
+    }
+  }
+
+  if count == 1 { return any_of(items) }
+  if count == items.size { return all_of(items) }
+
+  :at_least(count, items)
 }

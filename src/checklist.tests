@@ -20,3 +20,25 @@ test "groups of the same kind are merged, and others stay nested" {
   expect of(:any([is_yes(0), neither]))
     == :any([check(0, :yes), :all([check(1, :no), check(2, :no)])])
 }
+
+test "a negated counted group needs enough of the opposites" {
+  expect of(:negated(:at_least(2, List.filled_by(4, fact => is_yes(fact)))))
+    == :at_least(3, List.filled_by(4, fact => check(fact, :no)))
+}
+
+test "a counted group that needs one part or all of them is an ordinary group" {
+  parts: List<Rule> = [is_yes(1), is_yes(2)]
+  items = List.filled_by(3, fact => check(fact, :yes))
+  expect of(:any([is_yes(0), :at_least(1, parts)])) == :any(items)
+  expect of(:all([is_yes(0), :at_least(2, parts)])) == :all(items)
+  expect of(:at_least(1, [is_yes(0), :any(parts)])) == :any(items)
+  expect of(:at_least(2, [is_yes(0), :all(parts)])) == :all(items)
+  expect of(:at_least(1, [is_yes(0)])) == check(0, :yes)
+}
+
+test "nothing is merged into any other counted group" {
+  parts = List.filled_by(3, fact => is_yes(fact))
+  items = List.filled_by(3, fact => check(fact, :yes))
+  expect of(:at_least(2, [:all(parts), :any(parts), :at_least(2, parts)]))
+    == :at_least(2, [:all(items), :any(items), :at_least(2, items)])
+}

@@ -4,7 +4,7 @@
 // condition may clash with each of several alternatives. Nobody can meet it, but someone could if
 // any one more of its conditions were waived.
 import ./blame { cites, covers, explains }
-import ./checklist { Item, all_of, any_of, includes, meets, meets_only }
+import ./checklist { Item, all_of, any_of, at_least_of, includes, meets, meets_only }
 import ./rules { Condition, Fact, Place, holds, is_possible }
 import ./search { can_be_met, is_impossible, is_met }
 
@@ -41,7 +41,7 @@ spec fn conditions_of(item: Item) -> [Condition] {
 
   match item {
     :check(condition) => [condition]
-    :all(parts) | :any(parts) => parts.flat_map(part => conditions_of(part))
+    :all(parts) | :any(parts) | :at_least(_, parts) => parts.flat_map(part => conditions_of(part))
   }
 }
 
@@ -139,6 +139,7 @@ spec fn meets_without(item: Item, places: Set<Place>, applicant: [Int]) -> Bool 
     :check(condition) => holds(condition, applicant) or places.has(condition.place)
     :all(parts) => every part in parts { meets_without(part, places, applicant) }
     :any(parts) => any part in parts { meets_without(part, places, applicant) }
+    :at_least(count, parts) => parts.count(part => meets_without(part, places, applicant)) >= count
   }
 }
 
@@ -172,6 +173,12 @@ fn waived(item: Item, places: Set<Place>) -> Item {
       prove every option in options { leaves_out(option, item, places) }
       if options.any(option => option is :all([])) { :all([]) } else { any_of(options) }
     }
+    :at_least(count, parts) => {
+      // A part with nothing left of it counts as met, so one fewer of the others is needed.
+      left = parts.map(part => waived(part, places)).filter(part => part is not :all([]))
+      needed = count - (parts.size - left.size)
+      if needed <= 0 { :all([]) } else { at_least_of(needed, left) }
+    }
   }
 }
 
@@ -187,7 +194,7 @@ fn needed_to_gain(item: Item, places: Set<Place>) -> Item {
   match item {
     :check(condition) if places.has(condition.place) => :check(condition.opposite())
     :check(_) => :any([])
-    :all(parts) | :any(parts) => {
+    :all(parts) | :any(parts) | :at_least(_, parts) => {
       ways = parts.map(part => needed_to_gain(part, places))
 
       // Whoever gains on the group gains on one of its parts, and so meets that part's way.
@@ -200,7 +207,7 @@ fn needed_to_gain(item: Item, places: Set<Place>) -> Item {
       }
 
       by_a_part = any_of(ways)
-      if by_a_part is :any([]) { return by_a_part }
+      if by_a_part is :any([]) or item is :at_least(_, _) { return by_a_part }
 
       // They miss each alternative, or else they meet each condition that's still required.
       besides = parts.filter_map(part => match part {

@@ -38,3 +38,12 @@ test "a group with no alternatives is one clash, and isn't found again forever" 
   var candidate = List<Int>()
   expect find([], :any([]), edit candidate) == [:any([])]
 }
+
+test "a counted group in a clash needs one fewer for each part that's left out" {
+  rule = "veteran or age = 1 or gpa > 3 or age = 2 or age = 3"
+  file = parser.parse("{model.declared_facts} award \"A\" \{ {rule} }")
+  :any(parts) = checklist.of(file.awards[0].rule) else panic("it's a list of alternatives")
+  var candidate = search.first_candidate(file.facts)
+  expect find(file.facts, :at_least(4, parts), edit candidate)
+    == [:at_least(2, [parts[1], parts[3], parts[4]])]
+}

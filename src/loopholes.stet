@@ -19,7 +19,7 @@ spec fn rules_nobody_out(facts: [Fact], group: Item) -> Bool {
 spec fn is_within(item: Item, outer: Item) -> Bool {
   item == outer or match outer {
     :check(_) => false
-    :all(parts) | :any(parts) => any part in parts { is_within(item, part) }
+    :all(parts) | :any(parts) | :at_least(_, parts) => any part in parts { is_within(item, part) }
   }
 }
 
@@ -76,7 +76,7 @@ fn loopholes_in(facts: [Fact], item: Item, edit candidate: List<Int>) -> List<Lo
   }
 
   var loopholes = List<Loophole>()
-  if item is :all(parts) | :any(parts) {
+  if item is :all(parts) | :any(parts) | :at_least(_, parts) {
     for part in parts { loopholes.append(loopholes_in(facts, part, edit candidate)) }
   }
 

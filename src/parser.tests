@@ -20,6 +20,7 @@ fn outline(rule: Rule) -> Text {
     }
     :all(parts) => "all({parts.map(outline).join(", ")})"
     :any(parts) => "any({parts.map(outline).join(", ")})"
+    :at_least(count, parts) => "{count} of({parts.map(outline).join(", ")})"
     :negated(inner) => "not({outline(inner)})"
   }
 }

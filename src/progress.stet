@@ -10,7 +10,7 @@ pub spec fn inner_size(item: Item) -> Int {
 
   match item {
     :check(_) => 0
-    :all(parts) | :any(parts) => parts.sum(part => 1 + inner_size(part))
+    :all(parts) | :any(parts) | :at_least(_, parts) => parts.sum(part => 1 + inner_size(part))
   }
 }
 

@@ -103,7 +103,7 @@ fn dead_ends_in(
 
   var dead_ends = List<DeadEnd>()
   match item {
-    :check(_) => {}
+    :check(_) | :at_least(_, _) => {}
     :all(parts) => for at, part in parts {
       invariant every done in parts[..at] {
         none_missed(facts, dead_ends, route[0], route + [done])

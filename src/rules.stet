@@ -40,7 +40,13 @@ pub type Test = compare(Comparison, Number) | one_of(List<Int>) | none_of(List<I
 // `fact` is a position in the file's list of facts.
 pub data Condition { fact: Size, test: Test, place: Place }
 
-pub type Rule = condition(Condition) | all(List<Rule>) | any(List<Rule>) | negated(Rule)
+// `at most N` is the negation of `at least N+1`.
+pub type Rule =
+  | condition(Condition)
+  | all(List<Rule>)
+  | any(List<Rule>)
+  | at_least(count: Int, parts: List<Rule>)
+  | negated(Rule)
 
 pub data Award { title: Text, place: Place, rule: Rule }
 pub data RuleFile { facts: List<Fact>, awards: List<Award> }
@@ -78,6 +84,7 @@ pub spec fn admits(rule: Rule, applicant: [Int]) -> Bool {
     :condition(condition) => holds(condition, applicant)
     :all(parts) => every part in parts { admits(part, applicant) }
     :any(parts) => any part in parts { admits(part, applicant) }
+    :at_least(count, parts) => parts.count(part => admits(part, applicant)) >= count
     :negated(inner) => not admits(inner, applicant)
   }
 }
@@ -86,7 +93,9 @@ pub spec fn admits(rule: Rule, applicant: [Int]) -> Bool {
 pub spec fn states(rule: Rule, condition: Condition, is_negated: Bool) -> Bool {
   match rule {
     :condition(written) => condition == if is_negated { written.opposite() } else { written }
-    :all(parts) | :any(parts) => any part in parts { states(part, condition, is_negated) }
+    :all(parts) | :any(parts) | :at_least(_, parts) => any part in parts {
+      states(part, condition, is_negated)
+    }
     :negated(inner) => states(inner, condition, not is_negated)
   }
 }

@@ -3,8 +3,9 @@
 // The search keeps a stack of goals, which starts as the item alone, and one candidate applicant.
 // It takes the latest goal that the candidate misses. If that's a condition, it changes the
 // candidate's answer. If it's a group, it adds a part of it as a goal, and for alternatives it
-// tries each in turn. A dead end says which goals are to blame, so the search can go straight back
-// to one of those, and doesn't retry every combination of choices that had nothing to do with it.
+// tries each in turn. For a counted group it tries one part, and then the group without that part.
+// A dead end says which goals are to blame, so the search can go straight back to one of those, and
+// doesn't retry every combination of choices that had nothing to do with it.
 import ./checklist { Item, meets }
 import ./progress { a_part_uses_depth, depth_left, is_unused_part }
 import ./rules { Fact, Test, is_possible, passes, scale_end }
@@ -88,6 +89,11 @@ fn solve(facts: [Fact], edit goals: List<Item>, edit candidate: List<Int>) -> Ou
         return try_each(facts, [part], missed, edit goals, edit candidate)
       }
       :any(parts) => return try_each(facts, copy parts, missed, edit goals, edit candidate)
+      :at_least(count, parts) => {
+        if parts.size < count { return :blocked(Set.of([missed])) }
+        at = next_to_count(parts, goals, candidate)
+        return try_with_and_without(facts, at, missed, edit goals, edit candidate)
+      }
     }
   }
 }
@@ -157,6 +163,38 @@ fn try_each(
   }
 
   goals.truncate(base)
+  :blocked(blamed)
+}
+
+// Tries for the part at `at` of the counted group at `parent`, and then to do without that part.
+fn try_with_and_without(
+  facts: [Fact],
+  at: Size,
+  parent: Size,
+  edit goals: List<Item>,
+  edit candidate: List<Int>,
+) -> Outcome {
+  proved require is_possible(facts, candidate) and parent < goals.size
+  claim goals == old goals and is_possible(facts, candidate)
+  claim if result is :found {
+    every goal in goals { meets(goal, candidate) }
+  }
+
+  claim if result is :blocked(blamed) { cannot_all_be_met(facts, goals, blamed) }
+  decreases (depth_left(goals), 0)
+
+  base = goals.size
+  var blamed = Set.of([Int(parent)])
+  for is_with in [true, false] {
+    :at_least(count, parts) = goals[parent] else panic("the parent is a counted group")
+    option: Item = if is_with { parts[at] } else { :at_least(count, parts[..at] + parts[at + 1..]) }
+    goals.push(option)
+    outcome = solve(facts, edit goals, edit candidate)
+    goals.truncate(base)
+    if outcome is not :blocked(reasons) or reasons.all(reason => reason < base) { return outcome }
+    add_below(edit blamed, reasons, base)
+  }
+
   :blocked(blamed)
 }
 
@@ -265,16 +303,38 @@ fn hardest_missed(parts: [Item], goals: [Item], candidate: [Int]) -> Size {
   proved require any part in parts { not meets(part, candidate) }
   claim result < parts.size and not meets(parts[result], candidate)
 
-  var is_settled = List.filled(candidate.size, false)
+  is_settled = settled_facts(goals, candidate.size)
+  parts.find_min_by(part => match part {
+    _ if is_met(part, candidate) => Int.max_value()
+    :any(options) => options.count(option => not looks_blocked(option, is_settled, candidate))
+    :at_least(count, options) =>
+      options.count(option => not looks_blocked(option, is_settled, candidate)) - count + 1
+    :check(_) | :all(_) => 0
+  }) else panic("a group that's missed has a part that's missed")
+}
+
+// Returns the position of a missed part of a counted group. Those that look blocked come first,
+// since they're the quickest to rule out. Which part it is only affects speed.
+fn next_to_count(parts: [Item], goals: [Item], candidate: [Int]) -> Size {
+  proved require any part in parts { not meets(part, candidate) }
+  claim result < parts.size and not meets(parts[result], candidate)
+
+  is_settled = settled_facts(goals, candidate.size)
+  parts.find_min_by(part => match part {
+    _ if is_met(part, candidate) => 2
+    _ if looks_blocked(part, is_settled, candidate) => 0
+    else => 1
+  }) else panic("a group that's missed has a part that's missed")
+}
+
+// Says of each fact whether some goal is a condition on it.
+fn settled_facts(goals: [Item], fact_count: Size) -> List<Bool> {
+  var is_settled = List.filled(fact_count, false)
   for goal in goals {
     if goal is :check(condition) { is_settled[condition.fact] = true }
   }
 
-  parts.find_min_by(part => match part {
-    _ if is_met(part, candidate) => Int.max_value()
-    :any(options) => options.count(option => not looks_blocked(option, is_settled, candidate))
-    :check(_) | :all(_) => 0
-  }) else panic("a group that's missed has a part that's missed")
+  is_settled
 }
 
 // Whether meeting the item would take changing an answer that some goal depends on.
@@ -283,6 +343,8 @@ fn looks_blocked(item: Item, is_settled: [Bool], candidate: [Int]) -> Bool {
     :check(condition) => is_settled[condition.fact] and not is_met(item, candidate)
     :all(parts) => parts.any(part => looks_blocked(part, is_settled, candidate))
     :any(parts) => parts.all(part => looks_blocked(part, is_settled, candidate))
+    :at_least(count, parts) =>
+      parts.count(part => not looks_blocked(part, is_settled, candidate)) < count
   }
 }
 
@@ -293,6 +355,7 @@ pub fn is_met(item: Item, applicant: [Int]) -> Bool {
     :check(condition) => accepts(condition.test, applicant[condition.fact])
     :all(parts) => parts.all(part => is_met(part, applicant))
     :any(parts) => parts.any(part => is_met(part, applicant))
+    :at_least(count, parts) => parts.count(part => is_met(part, applicant)) >= count
   }
 }
 

@@ -71,3 +71,11 @@ test "the search agrees with trying everyone" (seed: u64) {
       == world.everyone.any(person => world.formula.admits(person))
   }
 }
+
+test "a counted group can be met if enough of its parts can be at once" {
+  file = parser.parse("fact x \"X\": number award \"A\" \{ x < 1 or x > 2 or x > 3 or x = 5 }")
+  :any(parts) = checklist.of(file.awards[0].rule) else panic("it's a list of alternatives")
+  count = each(0..=5)
+  var candidate = first_candidate(file.facts)
+  expect can_be_met(file.facts, :at_least(count, parts), edit candidate) == (count <= 3)
+}

@@ -78,7 +78,9 @@ fn add_item(edit out: Text, facts: [Fact], item: Item, indent: Str) {
   out.add("\n{indent}- {wording.label(facts, item)}")
   match item {
     :check(condition) => out.add(" ({cited(condition.place)})")
-    :all(parts) | :any(parts) => for part in parts { add_item(edit out, facts, part, "{indent}  ") }
+    :all(parts) | :any(parts) | :at_least(_, parts) => for part in parts {
+      add_item(edit out, facts, part, "{indent}  ")
+    }
   }
 }
 

@@ -35,12 +35,14 @@ pub spec fn suits(test: Test, kind: Kind) -> Bool {
   }
 }
 
-// Each condition suits a fact that's declared, and no group is empty.
+// Each condition suits a fact that's declared, no group is empty, and no count is out of range.
 pub spec fn is_well_formed(rule: Rule, facts: [Fact]) -> Bool {
   match rule {
     :condition(condition) =>
       condition.fact < facts.size and suits(condition.test, facts[condition.fact].kind)
     :all(parts) | :any(parts) => parts.size > 0
+      and every part in parts { is_well_formed(part, facts) }
+    :at_least(count, parts) => 1 <= count <= parts.size
       and every part in parts { is_well_formed(part, facts) }
     :negated(inner) => is_well_formed(inner, facts)
   }
@@ -52,7 +54,7 @@ pub proof fn later_facts_do_no_harm(rule: Rule, facts: [Fact], more: [Fact]) {
 
   match rule {
     :condition(_) => {}
-    :all(parts) | :any(parts) => {
+    :all(parts) | :any(parts) | :at_least(_, parts) => {
       prove every part in parts { is_well_formed(part, more) } by {
         later_facts_do_no_harm(part, facts, more)
       }

@@ -26,6 +26,10 @@ fn award_checklist(facts: [Fact], award: Award) -> Text {
       out.add("You are eligible if at least one of these is true:\n")
       for part in parts { add_item(edit out, facts, part, "  ") }
     }
+    :at_least(count, parts) => {
+      out.add("You are eligible if at least {count} of these are true:\n")
+      for part in parts { add_item(edit out, facts, part, "  ") }
+    }
   }
 
   out
@@ -33,7 +37,7 @@ fn award_checklist(facts: [Fact], award: Award) -> Text {
 
 fn add_item(edit out: Text, facts: [Fact], item: Item, indent: Str) {
   out.add("{indent}[ ] {label(facts, item)}\n")
-  if item is :all(parts) | :any(parts) {
+  if item is :all(parts) | :any(parts) | :at_least(_, parts) {
     for part in parts { add_item(edit out, facts, part, "{indent}    ") }
   }
 }
@@ -44,6 +48,7 @@ pub fn label(facts: [Fact], item: Item) -> Text {
     :check(condition) => sentence(facts[condition.fact], condition)
     :all(_) => "All of these are true:"
     :any(_) => "At least one of these is true:"
+    :at_least(count, _) => "At least {count} of these are true:"
   }
 }
 
