@@ -93,6 +93,11 @@ fn parse_term(edit input: Reader, declared: Declarations, depth: Int) -> Rule {
     return parse_group(edit input, declared, "(", ")", depth + 1)
   }
 
+  // These aren't keywords, since `at` may name a fact. No condition on it goes on like this.
+  if input.sees_words("at", "least") or input.sees_words("at", "most") {
+    return parse_counted(edit input, declared, depth + 1)
+  }
+
   if is_keyword(input.peek()) { fail input.expected("a condition") }
 
   name = input.token(:word, "a condition")
@@ -102,6 +107,48 @@ fn parse_term(edit input: Reader, declared: Declarations, depth: Int) -> Rule {
     test: parse_test(edit input, declared.facts[fact]),
     place: name.place,
   })
+}
+
+// at least 2 of (firstgen, age >= 25, (pell or rural))
+fn parse_counted(edit input: Reader, declared: Declarations, depth: Int) -> Rule {
+  claim if succeeds { is_well_formed(result, declared.facts) }
+  claim input.tokens_left() <= (old input).tokens_left()
+  decreases (input.tokens_left(), 0)
+
+  input.demand("at")
+  bound = input.token(:word, "`least` or `most`").text
+  count_place = input.place()
+  count = input.number(is_whole: true).point
+  input.demand("of")
+
+  opened = input.place()
+  input.demand("(")
+  var parts: List<Rule> = [parse_term(edit input, declared, depth)]
+  while input.eat(",") {
+    decreases input.tokens_left()
+
+    parts.push(parse_term(edit input, declared, depth))
+  }
+
+  if input.sees("and") or input.sees("or") {
+    advice = "write a comma between parts, or parentheses around a part that has several conditions"
+    fail input.peek().mistake("{input.peek().description()} can't go in this list; {advice}")
+  }
+
+  if not input.eat(")") {
+    fail input.expected("`,`, or a `)` to close the `(` on line {opened.line}")
+  }
+
+  (lowest, highest) = if bound == "least" { (1, parts.size) } else { (0, parts.size - 1) }
+  if not (lowest <= count <= highest) {
+    range = "the count for `at {bound}` has to be from {lowest} to {highest}"
+    fail Mistake {
+      place: count_place,
+      message: "this list has {parts.size.with_noun("part", "parts")}, so {range}",
+    }
+  }
+
+  if bound == "least" { :at_least(count, parts) } else { :negated(:at_least(count + 1, parts)) }
 }
 
 // Parses what follows a fact's name in a condition.

@@ -73,6 +73,77 @@ test "a mistake in a group has its place" {
     == "5:21: `and` and `or` are mixed here; add parentheses to show which goes first"
 }
 
+test "a counted group's parts are conditions or groups, with or without `not`" {
+  expect parsed("at least 2 of (veteran, not age < 1, (veteran or age = 2), veteran)")
+    == "2 of(yes, not(less 1), any(yes, equal 2), yes)"
+  expect parsed(
+    `not at most 1 of (field in ("Art", "Law"), not at least 1 of (veteran)) or veteran`
+  ) == "any(not(not(2 of(one_of([0, 1]), not(1 of(yes))))), yes)"
+}
+
+test "a comma straight after a number ends a part, unless a digit follows" {
+  expect parsed("at least 1 of (age < 40,000, age = 1,age = -2,\n(age = 3),age = 4,(age = 5))")
+    == "1 of(less 40000, equal 1, equal -2, equal 3, equal 4, equal 5)"
+  expect mistake_in("at least 1 of (age < 4,5, veteran)").starts_with("5:22: `4,5` isn't a number")
+  expect mistake_in("at least 1 of (age < 40, 000)")
+    == "5:26: expected a condition, but found `000`"
+}
+
+test "outside a counted group, a number with a comma after it is still malformed" {
+  before = each("", "at least 1 of ((veteran), age = 1) and")
+  expect mistake_in("{before}\n(age < 40, 000)").starts_with("6:8: `40,` isn't a number")
+}
+
+test "a count has to suit the number of parts" {
+  parts = "of (veteran, veteran, veteran)"
+  expect mistake_in("at {each("least 1", "least 3", "most 0", "most 2")} {parts}") == "no mistake"
+  expect mistake_in("at least {each("0", "4", "-1", "1,000")} {parts}")
+    == "5:10: this list has 3 parts, so the count for `at least` has to be from 1 to 3"
+  expect mistake_in("at most {each("-1", "3")} {parts}")
+    == "5:9: this list has 3 parts, so the count for `at most` has to be from 0 to 2"
+}
+
+test "a count has to be a whole number" {
+  count = each("1.5", "2.0", "two", "2x", "2,", "\"2\"", "9999999999999", "")
+  expect mistake_in("at least\n{count} of (veteran, veteran, veteran)".replace("\n ", "\n"))
+    .starts_with("6:1: ")
+}
+
+test "a mistake in a counted group's list has its place" {
+  word = each("and", "or")
+  expect mistake_in("at least 1 of (veteran, age = 1 {word} veteran)").starts_with(
+    "5:33: `{word}` can't go in this list; write a comma between parts, or parentheses"
+  )
+  expect mistake_in("at least 1 of (veteran, {word} veteran)")
+    == "5:25: expected a condition, but found `{word}`"
+  expect mistake_in("at least 1 (veteran)") == "5:12: expected `of`, but found `(`"
+  expect mistake_in("at least 1 of veteran") == "5:15: expected `(`, but found `veteran`"
+  expect mistake_in("at least 1 of ()") == "5:16: expected a condition, but found `)`"
+  expect mistake_in("at least 1 of (veteran,)") == "5:24: expected a condition, but found `)`"
+  expect mistake_in("at least 1 of (veteran veteran)")
+    == "5:24: expected `,`, or a `)` to close the `(` on line 5, but found `veteran`"
+}
+
+test "a counted group's list is one level of nesting" {
+  opening = each("at least 1 of (", "at most 0 of (")
+  expect mistake_in(opening.repeat(200) + "veteran" + ")".repeat(200)) == "no mistake"
+  expect mistake_in(opening.repeat(201) + "\nveteran" + ")".repeat(201))
+    == "6:1: this is inside more than 200 levels of `(` and `not`"
+}
+
+test "facts can be named `at`, `least`, `most` and `of`" {
+  facts = `fact at: yes "A", no "B" fact least "L": number fact most: yes "C", no "D"`
+  rule = "at and at most 1 of (at, least > 0, most, of = 1, of = 2) and of = 3 and at"
+  file = parse("{facts} fact of \"O\": whole number award \"A\" \{ {rule} }")
+  expect outline(file.awards[0].rule)
+    == "all(yes, not(2 of(yes, more 0, yes, equal 1, equal 2)), equal 3, yes)"
+}
+
+test "a file that's cut off inside a counted group is never accepted" {
+  text = file_with("at least 2 of (age > 1,000, veteran, at most 0 of (veteran))")
+  expect parse(text[..each(0..text.size)]) fails Mistake { .. }
+}
+
 test "a file needs an award, and each award needs a title of its own" {
   expect mistake_in_file("") == "1:1: expected an `award`, but found the end of the file"
   expect mistake_in("veteran } and") == "5:11: expected `fact` or `award`, but found `and`"

@@ -21,6 +21,11 @@ pub fn Reader.sees(self, spelling: Str) -> Bool {
   @peek().kind is :word | :symbol and @peek().text == spelling
 }
 
+// Whether these two words come next.
+pub fn Reader.sees_words(self, first: Str, second: Str) -> Bool {
+  @sees(first) and @tokens[@at + 1].kind is :word and @tokens[@at + 1].text == second
+}
+
 // Consumes this word or symbol if it comes next, and returns whether it did.
 pub fn Reader.eat(edit self, spelling: Str) -> Bool {
   if not @sees(spelling) { return false }

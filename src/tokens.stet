@@ -46,6 +46,9 @@ pub fn decode(file: [u8]) -> Text {
 // The last token is always `:end`, and its place is just after the one before it.
 pub fn split(text: Str) -> List<Token> {
   var tokens = List<Token>(), end = Place { line: 1, column: 1 }
+
+  // Counts the open parentheses, from the one that starts a counted group's list.
+  var list_depth = 0
   for index, line in text.lines() {
     chars = line.char_list()
     refuse_control_chars(chars, index + 1)
@@ -57,7 +60,11 @@ pub fn split(text: Str) -> List<Token> {
         continue
       }
 
-      (token, size) = first_token(chars[at..], Place { line: index + 1, column: at + 1 })
+      if chars[at] == '(' and (list_depth > 0 or tokens.last()?.text == "of") { list_depth += 1 }
+      if chars[at] == ')' and list_depth > 0 { list_depth -= 1 }
+
+      place = Place { line: index + 1, column: at + 1 }
+      (token, size) = first_token(chars[at..], place, is_in_list: list_depth > 0)
       tokens.push(token)
       at += size
       end = Place { line: index + 1, column: at + 1 }
@@ -77,20 +84,34 @@ fn refuse_control_chars(chars: [Char], line: Int) {
 }
 
 // Returns the token that `chars` start with, and how many of them it takes up.
-fn first_token(chars: [Char], place: Place) -> (Token, Int) {
+fn first_token(chars: [Char], place: Place, is_in_list: Bool) -> (Token, Int) {
   if chars[0] == '"' { return quoted_token(chars, place) }
 
   (kind, size) = match chars {
     ['<' | '>' | '!', '=', ..] => (Kind.symbol, 2)
     ['<' | '>' | '=' | '(' | ')' | '{' | '}' | ',' | ':', ..] => (Kind.symbol, 1)
-    // A number takes in whatever touches it, so that `3.5.1` or `40k` is refused as a whole.
-    ['0'..='9' | '-', ..] =>
-      (Kind.number, run_size(chars, char => is_word_char(char) or char is '.' | ','))
+    ['0'..='9' | '-', ..] => (Kind.number, number_size(chars, is_in_list))
     [first, ..] if unicode.is_letter(first) => (Kind.word, run_size(chars, is_word_char))
     else => fail unexpected(chars[0], place)
   }
 
   (Token { kind, text: text_of(chars[..size]), place }, size)
+}
+
+// A number takes in whatever touches it, so that `3.5.1` or `40k` is refused as a whole. But in a
+// counted group's list, a comma ends it unless a digit follows.
+fn number_size(chars: [Char], is_in_list: Bool) -> Int {
+  for at in 1..chars.size {
+    continues = match chars[at..] {
+      [',', '0'..='9', ..] => true
+      [',', ..] => not is_in_list
+      else => is_word_char(chars[at]) or chars[at] == '.'
+    }
+
+    if not continues { return at }
+  }
+
+  chars.size
 }
 
 fn quoted_token(chars: [Char], place: Place) -> (Token, Int) {
