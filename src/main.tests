@@ -428,3 +428,67 @@ test "a bad count or a bare `and` is pointed at, and no checklist is printed" wi
     expect run.exit_code == 1 and run.stdout.is_empty() and run.stderr.starts_with(start)
   })
 }
+
+test "a clash has just the parts of a counted group that it needs" with scenarios {
+  awards = """
+    award "A" \{ not pell and not rural and at least 2 of (firstgen, pell, rural) }
+
+    """
+  stdout = """
+    A
+    =
+    You are eligible if all of these are true:
+      [ ] You have no Pell Grant
+      [ ] You don't live in a rural area
+      [ ] At least 2 of these are true:
+          [ ] You are first-generation
+          [ ] You have a Pell Grant
+          [ ] You live in a rural area
+
+    """
+  stderr = """
+
+    in:6:1: warning: nobody can qualify for "A"
+      No applicant can meet all of these:
+        - You have no Pell Grant (line 6, column 17)
+        - You don't live in a rural area (line 6, column 30)
+        - At least one of these is true:
+          - You have a Pell Grant (line 6, column 65)
+          - You live in a rural area (line 6, column 71)
+
+    """
+  with_file(student_facts + awards, () => {
+    expect run_command("in") == CommandResult { stdout, stderr }
+  })
+}
+
+test "a part that can't be met along with enough others gets a warning" with scenarios {
+  awards = """
+    award "A" \{ at least 2 of (age < 18, age > 21, age > 25) }
+
+    """
+  stdout = """
+    A
+    =
+    You are eligible if at least 2 of these are true:
+      [ ] Your age is less than 18
+      [ ] Your age is more than 21
+      [ ] Your age is more than 25
+
+    """
+  stderr = """
+
+    in:6:28: warning: one way to qualify for "A" is impossible, but another remains
+      The impossible alternative is the condition at line 6, column 28.
+      No applicant can meet all of these:
+        - At least one of these is true:
+          - Your age is more than 21 (line 6, column 38)
+          - Your age is more than 25 (line 6, column 48)
+        - Your age is less than 18 (line 6, column 28)
+      Line 1 says that `age` is a whole number from 0 to 120.
+
+    """
+  with_file(student_facts + awards, () => {
+    expect run_command("in") == CommandResult { stdout, stderr }
+  })
+}

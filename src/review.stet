@@ -1,6 +1,6 @@
 // Finds what nobody could meet in an award: the whole of it, or else some of its alternatives.
 import ./blame { all_explain, explains, is_closed, is_route, meets_all, meets_all_only }
-import ./checklist { Item, all_of, includes, meets, meets_only, parts_of }
+import ./checklist { Item, all_of, at_least_of, includes, meets, meets_only, parts_of }
 import ./clashes
 import ./rules { Condition, Fact, Place, Rule, admits, is_possible }
 import ./search { is_impossible }
@@ -16,7 +16,7 @@ spec fn is_alternative_in(dead: DeadEnd, whole: Item) -> Bool {
   is_route(dead.route, whole)
     and last >= 1
     and dead.route[last] == dead.alternative
-    and dead.route[last - 1] is :any(_)
+    and dead.route[last - 1] is :any(_) | :at_least(_, _)
 }
 
 spec fn is_rightly_blamed(facts: [Fact], dead: DeadEnd, whole: Item) -> Bool {
@@ -103,7 +103,7 @@ fn dead_ends_in(
 
   var dead_ends = List<DeadEnd>()
   match item {
-    :check(_) | :at_least(_, _) => {}
+    :check(_) => {}
     :all(parts) => for at, part in parts {
       invariant every done in parts[..at] {
         none_missed(facts, dead_ends, route[0], route + [done])
@@ -120,18 +120,19 @@ fn dead_ends_in(
         dead_ends_in(facts, part, others, proof_only(route + [part]), edit candidate)
       )
     }
-    :any(alternatives) => for at, alternative in alternatives {
+    :any(alternatives) | :at_least(_, alternatives) => for at, alternative in alternatives {
       invariant every done in alternatives[..at] {
         none_missed(facts, dead_ends, route[0], route + [done])
       }
 
-      proof into_any(context, item, route, alternative)
+      others = context + needed_besides(item, at)
+      proof into_alternative(context, item, route, at)
       further: ProofOnly<List<Item>> = proof_only(route + [alternative])
-      together = all_of(context + [alternative])
-      proof joined(facts, context, alternative, further, together)
+      together = all_of(others + [alternative])
+      proof joined(facts, others, alternative, further, together)
       found = clashes.find(facts, together, edit candidate)
       if found.is_empty() {
-        dead_ends.append(dead_ends_in(facts, alternative, context, further, edit candidate))
+        dead_ends.append(dead_ends_in(facts, alternative, others, further, edit candidate))
       } else {
         dead_ends.push(DeadEnd { alternative, clashes: found, route: further })
       }
@@ -141,6 +142,13 @@ fn dead_ends_in(
   // The item itself is open, so nothing is missed if nothing is in any of its parts.
   proof none_missed_in_parts(facts, dead_ends, route, item)
   dead_ends
+}
+
+// Returns what a group asks of someone who meets its alternative at `at`. For a counted group,
+// that's one fewer of its other parts.
+fn needed_besides(group: Item, at: Size) -> List<Item> {
+  :at_least(count, parts) = group else return []
+  [at_least_of(count - 1, parts[..at] + parts[at + 1..])]
 }
 
 // Whoever qualifies by a group that needs all its parts qualifies by each part.
@@ -154,12 +162,14 @@ proof fn into_all(facts: [Fact], context: [Item], item: Item, route: [Item], at:
   claim is_closed(facts, route + [parts[at]]) == is_closed(facts, route)
 }
 
-// Whoever meets an alternative meets its group, so it has the same context.
-proof fn into_any(context: [Item], item: Item, route: [Item], alternative: Item) {
-  require item is :any(alternatives) and alternatives.has(alternative)
+// Whoever meets an alternative meets its group just when they meet what's needed besides.
+proof fn into_alternative(context: [Item], item: Item, route: [Item], at: Size) {
+  require item is :any(_) | :at_least(_, _) and at < parts_of(item).size
   require leads_to(route, item) and stands_for(context, item, route)
+
+  spec alternative = parts_of(item)[at]
   claim leads_to(route + [alternative], alternative)
-  claim stands_for(context, alternative, route + [alternative])
+  claim stands_for(context + needed_besides(item, at), alternative, route + [alternative])
 }
 
 // What's found about an item together with its context is true of its route.

@@ -45,3 +45,29 @@ test "an alternative can be closed by another group" {
 test "what's inside an impossible alternative isn't reported again" {
   expect verdict(["veteran", "or (age > 9", "and (gpa < 1", "or gpa > 3))"]) == "[2, 3, 4] by [[2]]"
 }
+
+test "a part of a counted group is closed if too few others can be met along with it" {
+  expect verdict(["at least 2 of (gpa < 1,", "gpa > 2,", "gpa > 3)"]) == "[1] by [[2, 3, 1]]"
+  expect verdict(["at least 2 of (gpa < 1,", "gpa > 2,", "veteran)"]) == "fine"
+  expect verdict(["at most 1 of (gpa >= 1,", "gpa <= 2,", "gpa <= 3)"]) == "[1] by [[2, 3, 1]]"
+}
+
+test "a counted group is impossible only once too few parts remain" {
+  expect verdict(["at least 2 of (age > 9,", "gpa > 2,", "veteran)"]) == "[1] by [[1]]"
+  expect verdict(["at least 2 of (age > 9,", "gpa < 0,", "veteran)"]) == "impossible by [[1, 2]]"
+}
+
+test "a part that's written twice counts twice" {
+  twice: List<Text> = ["at least 2 of (veteran,", "veteran,", "gpa > 1)"]
+  expect verdict(twice + [Text("and gpa < 1")]) == "[3] by [[4, 3]]"
+  expect verdict(twice + [Text("and not veteran")]) == "impossible by [[1, 2, 4]]"
+}
+
+test "an alternative inside a part needs enough of the other parts too" {
+  expect verdict(["at least 2 of (gpa > 2,", "gpa > 3,", "(veteran", "or gpa < 1))"])
+    == "[4] by [[1, 2, 4]]"
+}
+
+test "the parts of a counted group that needs them all aren't alternatives" {
+  expect verdict(["veteran", "or at least 2 of (age > 9,", "gpa > 3)"]) == "[2, 3] by [[2]]"
+}
