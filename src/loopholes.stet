@@ -1,4 +1,4 @@
-// Finds the "at least one" groups that rule nobody out.
+// Finds the "at least one" groups and counted groups that rule nobody out.
 import ./blame { all_explain }
 import ./checklist { Item, is_opposite_of, meets }
 import ./clashes
@@ -10,7 +10,7 @@ import ./search
 pub data Loophole { group: Item, clashes: List<Item> }
 
 spec fn rules_nobody_out(facts: [Fact], group: Item) -> Bool {
-  group is :any(_) and every applicant: List<Int> {
+  group is :any(_) | :at_least(_, _) and every applicant: List<Int> {
     if is_possible(facts, applicant) { meets(group, applicant) }
   }
 }
@@ -39,7 +39,7 @@ spec fn none_missed(facts: [Fact], loopholes: [Loophole], whole: Item) -> Bool {
 
 // Lists the loopholes in a rule's checklist in order, apart from those that are inside another.
 pub fn of(facts: [Fact], rule: Rule) -> List<Loophole> {
-  // A loophole is an "at least one" group of the checklist that no possible applicant fails. Each
+  // A loophole is a group of alternatives on the checklist that no possible applicant fails. Each
   // of its clashes has just enough of the group's own conditions, turned around, to show that.
   claim every loophole in result {
     is_within(loophole.group, checklist.of(rule)) and is_rightly_reported(facts, loophole)
@@ -49,7 +49,7 @@ pub fn of(facts: [Fact], rule: Rule) -> List<Loophole> {
   claim none_missed(facts, result, checklist.of(rule))
 
   // If a rule with alternatives at the top lets everyone in, that never goes unreported.
-  claim if result.is_empty() and checklist.of(rule) is :any(_) {
+  claim if result.is_empty() and checklist.of(rule) is :any(_) | :at_least(_, _) {
     any applicant: List<Int> {
       is_possible(facts, applicant) and not admits(rule, applicant)
     }
@@ -68,7 +68,7 @@ fn loopholes_in(facts: [Fact], item: Item, edit candidate: List<Int>) -> List<Lo
 
   claim none_missed(facts, result, item)
 
-  if item is :any(_) {
+  if item is :any(_) | :at_least(_, _) {
     failing = item.opposite()
     move_toward(facts, failing, edit candidate)
     found = clashes.find(facts, failing, edit candidate)

@@ -46,3 +46,22 @@ test "separate groups are found in order, and separate reasons are all given" {
   expect found_in(["(gpa > 1", "or gpa < 2)", "and (veteran", "or not veteran", "or age < 9)"])
     == "[1, 2] by [[1, 2]]; [3, 4, 5] by [[5], [3, 4]]"
 }
+
+test "a counted group that nobody can fail is found, with just the parts that make it so" {
+  expect found_in(["at most 1 of (age = 1,", "age = 2,", "age = 3)"]) == "[1, 2, 3] by [[1, 2, 3]]"
+  expect found_in(["at most 2 of (age = 1,", "veteran,", "age = 2,", "age = 3)"])
+    == "[1, 2, 3, 4] by [[1, 3, 4]]"
+  expect found_in(["at most 1 of (age = 1,", "veteran,", "age = 2)"]) == ""
+}
+
+test "a counted group that needs all its parts isn't a loophole" {
+  expect found_in([each("at least 2 of (age < 9, age > 0)", "at most 0 of (age > 9, age < 0)")])
+    == ""
+}
+
+test "a group is found inside a counted one, unless that's a loophole too" {
+  inner: List<Text> = ["(veteran", "or not veteran))"]
+  expect found_in([Text("at least 2 of (gpa > 3,"), "gpa < 2,"] + inner) == "[3, 4] by [[3, 4]]"
+  expect found_in([Text("at least 2 of (gpa > 1,"), "gpa < 2,"] + inner)
+    == "[1, 2, 3, 4] by [[1, 2, 3, 4]]"
+}

@@ -13,7 +13,7 @@ import ./warnings
 import ./wording
 
 // Prints scholarship rules as checklists, and warns of conditions that nobody could meet
-// and of "at least one" groups that nobody could fail.
+// and of "at least" groups that nobody could fail.
 // Reads standard input if there's no FILE.
 data Options { file: cli.File? }
 

@@ -492,3 +492,36 @@ test "a part that can't be met along with enough others gets a warning" with sce
     expect run_command("in") == CommandResult { stdout, stderr }
   })
 }
+
+test "a counted group that nobody can fail rules nobody out" with scenarios {
+  awards = """
+    award "A" \{ pell and at most 1 of (age < 18, age = 21, age > 65) }
+
+    """
+  stdout = """
+    A
+    =
+    You are eligible if all of these are true:
+      [ ] You have a Pell Grant
+      [ ] At least 2 of these are true:
+          [ ] Your age is at least 18
+          [ ] Your age is not 21
+          [ ] Your age is at most 65
+
+    """
+  stderr = """
+
+    in:6:36: warning: a requirement of "A" rules nobody out
+      Nobody can fail the group of 3 conditions from line 6, column 36.
+      No applicant can meet this:
+        - At least 2 of these are true:
+          - Your age is less than 18 (line 6, column 36)
+          - Your age is exactly 21 (line 6, column 46)
+          - Your age is more than 65 (line 6, column 56)
+      Line 1 says that `age` is a whole number from 0 to 120.
+
+    """
+  with_file(student_facts + awards, () => {
+    expect run_command("in") == CommandResult { stdout, stderr }
+  })
+}
