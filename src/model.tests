@@ -24,6 +24,8 @@ pub type Formula =
   | affirms(fact: Int)
   | all(List<Formula>)
   | any(List<Formula>)
+  | at_least(count: Int, parts: List<Formula>)
+  | at_most(count: Int, parts: List<Formula>)
   | negated(Formula)
 
 // `everyone` has a person for each way that conditions on the facts could come out.
@@ -47,13 +49,14 @@ const decimals: List<Text> = [
 // Some of these look like the words that a checklist puts around a choice.
 const choice_names: List<Text> = ["Art", "Law", "Film or TV", "not sure", "Art, Law"]
 
-// Each seed gives many worlds, so that an ordinary run reaches the rarer clashes too.
+// Each seed gives many worlds, so that an ordinary run reaches the rarer clashes too. The first
+// 20 have no counted groups.
 pub fn worlds(seed: u64) -> List<World> {
   var rng = random.new(seed)
-  List.filled_by(20, _ => draw_world(edit rng))
+  List.filled_by(35, at => draw_world(edit rng, may_count: at >= 20))
 }
 
-fn draw_world(edit rng: random.Rng) -> World {
+fn draw_world(edit rng: random.Rng, may_count: Bool) -> World {
   var facts = List<Fact>()
   for _ in 0..1 + rng.below(max_facts) { facts.push(draw_fact(edit rng)) }
 
@@ -65,8 +68,8 @@ fn draw_world(edit rng: random.Rng) -> World {
     }))
   }
 
-  depth = 1 + rng.below(4)
-  World { formula: draw(edit rng, facts, depth), facts, everyone }
+  depth = 1 + rng.below(if may_count { 3 } else { 4 })
+  World { formula: draw(edit rng, facts, depth, may_count), facts, everyone }
 }
 
 fn draw_fact(edit rng: random.Rng) -> Fact {
@@ -90,11 +93,12 @@ fn draw_range(edit rng: random.Rng, is_whole: Bool, pool: [Text], count: Int) ->
   Range { is_whole, numbers, from, to }
 }
 
-fn draw(edit rng: random.Rng, facts: [Fact], depth: Int) -> Formula {
-  if rng.below(4) == 0 { return :negated(draw(edit rng, facts, depth)) }
+fn draw(edit rng: random.Rng, facts: [Fact], depth: Int, may_count: Bool) -> Formula {
+  if rng.below(4) == 0 { return :negated(draw(edit rng, facts, depth, may_count)) }
+  if may_count and depth > 0 and rng.below(2) == 0 { return draw_counted(edit rng, facts, depth) }
   if depth > 0 and rng.below(5) > 0 {
     var parts = List<Formula>()
-    for _ in 0..2 + rng.below(2) { parts.push(draw(edit rng, facts, depth - 1)) }
+    for _ in 0..2 + rng.below(2) { parts.push(draw(edit rng, facts, depth - 1, may_count)) }
     return if rng.below(2) == 0 { :all(parts) } else { :any(parts) }
   }
 
@@ -113,6 +117,23 @@ fn draw(edit rng: random.Rng, facts: [Fact], depth: Int) -> Formula {
     }
     :yes_no => :affirms(fact)
   }
+}
+
+// Half the parts are single conditions, and now and then a part is written twice.
+fn draw_counted(edit rng: random.Rng, facts: [Fact], depth: Int) -> Formula {
+  var parts = List<Formula>()
+  for _ in 0..[1, 2, 3, 3, 4, 4, 5, 6][rng.below(8)] {
+    part = if parts.size > 0 and rng.below(8) == 0 {
+      copy parts[0]
+    } else {
+      draw(edit rng, facts, rng.below(2) * (depth - 1), may_count: true)
+    }
+
+    parts.push(part)
+  }
+
+  count = rng.below(parts.size)
+  if rng.below(2) == 0 { :at_least(count + 1, parts) } else { :at_most(count, parts) }
 }
 
 // Counts a written number's ten-millionths, a digit at a time.
@@ -173,6 +194,9 @@ fn Fact.source(self, at: Int) -> Text {
 
 fn quoted(choices: [Text]) -> Text { "\"{choices.join("\", \"")}\"" }
 
+// A condition starts at its fact's name. Returns where that is on a line of a rule, from 0.
+pub fn name_start(line: Str) -> Int { line.replace("of (", "....").find_or_end('f') }
+
 // Each condition gets a line of its own.
 pub fn Formula.source(self) -> Text {
   match self {
@@ -183,6 +207,9 @@ pub fn Formula.source(self) -> Text {
     :affirms(fact) => "f{fact}"
     :all(parts) => "({parts.map(part => part.source()).join("\nand ")})"
     :any(parts) => "({parts.map(part => part.source()).join("\nor ")})"
+    :at_least(count, parts) =>
+      "at least {count} of ({parts.map(part => part.source()).join(",\n")})"
+    :at_most(count, parts) => "at most {count} of ({parts.map(part => part.source()).join(",\n")})"
     :negated(inner) => "not {inner.source()}"
   }
 }
@@ -202,6 +229,8 @@ pub fn Formula.admits(self, person: Person) -> Bool {
     :affirms(fact) => person.answers[fact] is :yes
     :all(parts) => parts.all(part => part.admits(person))
     :any(parts) => parts.any(part => part.admits(person))
+    :at_least(count, parts) => parts.count(part => part.admits(person)) >= count
+    :at_most(count, parts) => parts.count(part => part.admits(person)) <= count
     :negated(inner) => not inner.admits(person)
   }
 }
@@ -220,7 +249,14 @@ pub fn read_back(lines: [Str]) -> Formula {
     }
   }
 
-  match first.trim_prefix("You are eligible if ").lower_ascii() {
+  heading = first.trim_prefix("You are eligible if ").lower_ascii()
+
+  // A group that needs one part or all of them has to be printed as an ordinary one.
+  for count in 2..parts.size {
+    if heading == "at least {count} of these are true:" { return :at_least(count, parts) }
+  }
+
+  match heading {
     "at least one of these is true:" => :any(parts)
     "all of these are true:" | "no applicant can meet all of these:" => :all(parts)
     "this is true:" | "no applicant can meet this:" if parts.size == 1 => :all(parts)
@@ -289,6 +325,16 @@ fn used(
       if needs_all and each_used.any(lines => lines.is_empty()) { return [] }
       each_used.flat_map(lines => copy lines)
     }
+    :at_least(count, parts) | :at_most(count, parts) => {
+      // Either more true parts help the person, or more false ones do.
+      truth_helps = (formula is :at_least(_, _)) == wanted
+      each_used = parts.map(part => used(part, truth_helps, person, required, edit line))
+      helpful = each_used.count(lines => not lines.is_empty())
+      true_parts = if truth_helps { helpful } else { parts.size - helpful }
+      holds = if formula is :at_least(_, _) { true_parts >= count } else { true_parts <= count }
+      if holds != wanted { return [] }
+      each_used.flat_map(lines => copy lines)
+    }
     else => {
       own = line
       line += 1
@@ -307,6 +353,9 @@ test "the worlds reach the corners of the format" {
   expect rules.any(rule => rule.contains("< -1"))
   expect rules.any(rule => rule.contains(" 0.000001") and rule.contains(" 0.000002"))
   expect rules.any(rule => rule.lines().any(line => line.count("\"") == 6))
+  expect rules.any(rule => rule.contains("not at most 2 of"))
+  expect rules.any(rule => rule.contains("not at least 2 of"))
+  expect rules.any(rule => rule.contains("2 of (at "))
 }
 
 expect value_of("-1,000.000001") == -10_000_000_010

@@ -168,7 +168,7 @@ test "a mistake is pointed at, however deep in a rule it is" (seed: u64, positio
     var lines = world.file().lines().map(line => Text(line))
     line = model.first_line + Int(position) % world.formula.source().lines().size
     good = copy lines[line - 1]
-    name_at = good.find_or_end('f')
+    name_at = model.name_start(good)
     for stray in ["undeclared_", "and ", ") ", "} ", "7 ", "\"Art\" ", "$"] {
       lines[line - 1] = "{good[..name_at]}{stray}{good[name_at..]}"
       expect place_of_mistake(lines.join("\n")) == Place { line, column: name_at + 1 }

@@ -114,16 +114,34 @@ test "each printed clash is impossible, is to blame, and has no spare condition"
   }
 }
 
+// Gives a printed clash the lines of a world's file, and tests just its conditions on `kept`.
+fn can_meet_clash(world: World, clash: PrintedClash, kept: [Int]) -> Bool {
+  required = kept.filter_map(line => clash.lines.find(line)).map(at => model.first_line + at)
+  world.everyone.any(person => not clash.formula.lines_used(person, required).is_empty())
+}
+
+// A count that was too high would still make a clash impossible, so this looks for that.
+test "a clash reads true with each condition once, and with none to spare" (seed: u64) {
+  for world in model.worlds(seed) {
+    for clash in warnings_in(world.file()).flat_map(clashes_in) {
+      expect Set.of(clash.lines).size == clash.lines.size
+      expect not can_meet_clash(world, clash, clash.lines)
+      for spare in clash.lines {
+        expect can_meet_clash(world, clash, clash.lines.filter(line => line != spare))
+      }
+    }
+  }
+}
+
 test "a clash cites each condition where the file has it, in the checklist's words" (seed: u64) {
   for world in model.worlds(seed) {
     text = world.file()
     printed = wording.checklists(parser.parse(text))
     sentences = printed.lines().filter_map(line => line.cut_text("[ ] Fact ").1)
 
-    // A condition starts at its fact's name, which has the first `f` on its line.
     var citations = List<Text>()
     for at, line in world.formula.source().lines() {
-      column = line.find_or_end('f') + 1
+      column = model.name_start(line) + 1
       citations.push("{sentences[at]} (line {model.first_line + at}, column {column})")
     }
 
@@ -139,17 +157,22 @@ test "a clash cites each condition where the file has it, in the checklist's wor
 data Part { formula: Formula, start: Int }
 
 fn conditions_of(formula: Formula) -> List<Formula> {
-  if formula is :all(parts) | :any(parts) { parts.flat_map(conditions_of) } else { [formula] }
+  if formula is :all(parts) | :any(parts) | :at_least(_, parts) {
+    parts.flat_map(conditions_of)
+  } else {
+    [formula]
+  }
 }
 
-// Finds the outermost "at least one" groups that nobody fails, by trying everyone.
+// Finds the outermost "at least" groups that nobody fails, by trying everyone.
 fn groups_nobody_fails(world: World, part: Part) -> List<Part> {
-  if part.formula is :any(_) and world.everyone.all(person => part.formula.admits(person)) {
+  if part.formula is :any(_) | :at_least(_, _)
+      and world.everyone.all(person => part.formula.admits(person)) {
     return [part]
   }
 
   var found = List<Part>(), start = part.start
-  if part.formula is :all(inner) | :any(inner) {
+  if part.formula is :all(inner) | :any(inner) | :at_least(_, inner) {
     for formula in inner {
       found.append(groups_nobody_fails(world, Part { formula, start }))
       start += conditions_of(formula).size
@@ -172,7 +195,7 @@ test "just the outermost groups that nobody fails are reported, last and in orde
     groups = expected_loopholes(world)
     expect last.size == groups.size
     for at, group in groups {
-      column = world.file().lines()[group.start - 1].find_or_end('f') + 1
+      column = model.name_start(world.file().lines()[group.start - 1]) + 1
       count = conditions_of(group.formula).size
       expect last[at].place == Place { line: group.start, column }
       expect last[at].message.lines()[1]
@@ -213,4 +236,11 @@ test "a group's clash has the opposites of just the conditions that let everyone
 test "the worlds reach awards with several groups that nobody fails" {
   drawn = List.filled_by(10, seed => model.worlds(u64(seed))).flat_map(batch => copy batch)
   expect drawn.any(world => expected_loopholes(world).size > 1)
+}
+
+test "the worlds reach counted groups in each kind of warning" {
+  drawn = List.filled_by(30, seed => model.worlds(u64(seed))).flat_map(batch => copy batch)
+  messages = drawn.flat_map(world => warnings_in(world.file())).map(warning => warning.message)
+  start = each("nobody can qualify", "one way to qualify", "a requirement of")
+  expect messages.any(message => message.starts_with(start) and message.contains("At least 2 of"))
 }
