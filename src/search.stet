@@ -184,17 +184,22 @@ fn try_with_and_without(
   decreases (depth_left(goals), 0)
 
   base = goals.size
-  var blamed = Set.of([Int(parent)])
-  for is_with in [true, false] {
-    :at_least(count, parts) = goals[parent] else panic("the parent is a counted group")
-    option: Item = if is_with { parts[at] } else { :at_least(count, parts[..at] + parts[at + 1..]) }
-    goals.push(option)
-    outcome = solve(facts, edit goals, edit candidate)
-    goals.truncate(base)
-    if outcome is not :blocked(reasons) or reasons.all(reason => reason < base) { return outcome }
-    add_below(edit blamed, reasons, base)
-  }
+  :at_least(_, options) = goals[parent] else panic("the parent is a counted group")
+  goals.push(copy options[at])
+  with_part = solve(facts, edit goals, edit candidate)
+  goals.truncate(base)
+  if with_part is not :blocked(reasons) or reasons.all(reason => reason < base) { return with_part }
 
+  // The shorter group takes the group's place. On top of the stack, it would be given more parts
+  // before the search noticed that those it has already chosen clash.
+  group = copy goals[parent]
+  if edit goals[parent] is :at_least(_, parts) { _ = parts.remove(at) }
+  without_part = solve(facts, edit goals, edit candidate)
+  goals[parent] = group
+  if without_part is not :blocked(more) or not more.has(parent) { return without_part }
+
+  var blamed = more
+  add_below(edit blamed, reasons, base)
   :blocked(blamed)
 }
 
