@@ -174,12 +174,52 @@ fn waived(item: Item, places: Set<Place>) -> Item {
       if options.any(option => option is :all([])) { :all([]) } else { any_of(options) }
     }
     :at_least(count, parts) => {
-      // A part with nothing left of it counts as met, so one fewer of the others is needed.
-      left = parts.map(part => waived(part, places)).filter(part => part is not :all([]))
-      needed = count - (parts.size - left.size)
-      if needed <= 0 { :all([]) } else { at_least_of(needed, left) }
+      left = parts.map(part => waived(part, places))
+      prove every each in left { leaves_out(each, item, places) }
+      still_needed(count, left)
     }
   }
+}
+
+// Makes a counted group of what's left of its parts. One with nothing left counts as met, so it's
+// dropped, and one fewer of the others is needed.
+fn still_needed(count: Int, parts: [Item]) -> Item {
+  claim every applicant: List<Int> {
+    meets(result, applicant) == (parts.count(part => meets(part, applicant)) >= count)
+  }
+
+  claim every condition: Condition {
+    if includes(result, condition) {
+      any part in parts { includes(part, condition) }
+    }
+  }
+
+  claim every required: Set<Place> {
+    every applicant: List<Int> {
+      meets_only(result, required, applicant)
+        == (parts.count(part => meets_only(part, required, applicant)) >= count)
+    }
+  }
+
+  var left = List<Item>(), needed = count
+  for at, part in parts {
+    invariant every kept in left { parts.has(kept) }
+    invariant every applicant: List<Int> {
+      left.count(each => meets(each, applicant)) - needed
+        == parts[..at].count(each => meets(each, applicant)) - count
+    }
+
+    invariant every required: Set<Place> {
+      every applicant: List<Int> {
+        left.count(each => meets_only(each, required, applicant)) - needed
+          == parts[..at].count(each => meets_only(each, required, applicant)) - count
+      }
+    }
+
+    if part is :all([]) { needed -= 1 } else { left.push(part) }
+  }
+
+  if needed <= 0 { :all([]) } else { at_least_of(needed, left) }
 }
 
 // Returns something that's true of everyone who misses the item, but meets it once the conditions
@@ -207,6 +247,12 @@ fn needed_to_gain(item: Item, places: Set<Place>) -> Item {
       }
 
       by_a_part = any_of(ways)
+      prove every applicant: List<Int> {
+        if meets_without(item, places, applicant) and not meets(item, applicant) {
+          meets(by_a_part, applicant)
+        }
+      }
+
       if by_a_part is :any([]) or item is :at_least(_, _) { return by_a_part }
 
       // They miss each alternative, or else they meet each condition that's still required.
@@ -215,6 +261,12 @@ fn needed_to_gain(item: Item, places: Set<Place>) -> Item {
         :check(condition) if not places.has(condition.place) => some(part)
         else => none
       })
+
+      prove every applicant: List<Int> {
+        if meets_without(item, places, applicant) and not meets(item, applicant) {
+          every other in besides { meets(other, applicant) }
+        }
+      }
 
       all_of([by_a_part] + besides)
     }

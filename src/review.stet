@@ -125,8 +125,9 @@ fn dead_ends_in(
         none_missed(facts, dead_ends, route[0], route + [done])
       }
 
-      others = context + needed_besides(item, at)
-      proof into_alternative(context, item, route, at)
+      besides = needed_besides(item, at)
+      proof into_alternative(context, item, route, alternative, besides)
+      others = context + besides
       further: ProofOnly<List<Item>> = proof_only(route + [alternative])
       together = all_of(others + [alternative])
       proof joined(facts, others, alternative, further, together)
@@ -147,6 +148,9 @@ fn dead_ends_in(
 // Returns what a group asks of someone who meets its alternative at `at`. For a counted group,
 // that's one fewer of its other parts.
 fn needed_besides(group: Item, at: Size) -> List<Item> {
+  proved require group is :any(_) | :at_least(_, _) and at < parts_of(group).size
+  claim stands_for(result, parts_of(group)[at], [group, parts_of(group)[at]])
+
   :at_least(count, parts) = group else return []
   [at_least_of(count - 1, parts[..at] + parts[at + 1..])]
 }
@@ -163,13 +167,17 @@ proof fn into_all(facts: [Fact], context: [Item], item: Item, route: [Item], at:
 }
 
 // Whoever meets an alternative meets its group just when they meet what's needed besides.
-proof fn into_alternative(context: [Item], item: Item, route: [Item], at: Size) {
-  require item is :any(_) | :at_least(_, _) and at < parts_of(item).size
+proof fn into_alternative(
+  context: [Item],
+  item: Item,
+  route: [Item],
+  alternative: Item,
+  besides: [Item],
+) {
+  require parts_of(item).has(alternative) and stands_for(besides, alternative, [item, alternative])
   require leads_to(route, item) and stands_for(context, item, route)
-
-  spec alternative = parts_of(item)[at]
   claim leads_to(route + [alternative], alternative)
-  claim stands_for(context + needed_besides(item, at), alternative, route + [alternative])
+  claim stands_for(context + besides, alternative, route + [alternative])
 }
 
 // What's found about an item together with its context is true of its route.

@@ -6,8 +6,8 @@
 // tries each in turn. For a counted group it tries one part, and then the group without that part.
 // A dead end says which goals are to blame, so the search can go straight back to one of those, and
 // doesn't retry every combination of choices that had nothing to do with it.
-import ./checklist { Item, meets }
-import ./progress { a_part_uses_depth, depth_left, is_unused_part }
+import ./checklist { Item, meets, parts_of }
+import ./progress { a_part_uses_depth, a_shorter_goal_uses_depth, depth_left, is_unused_part }
 import ./rules { Fact, Test, is_possible, passes, scale_end }
 
 // `blocked` has positions in the stack of goals.
@@ -175,6 +175,8 @@ fn try_with_and_without(
   edit candidate: List<Int>,
 ) -> Outcome {
   proved require is_possible(facts, candidate) and parent < goals.size
+  proved require goals[parent] is :at_least(_, _) and at < parts_of(goals[parent]).size
+  proved require is_unused_part(parts_of(goals[parent])[at], goals, parent)
   claim goals == old goals and is_possible(facts, candidate)
   claim if result is :found {
     every goal in goals { meets(goal, candidate) }
@@ -185,6 +187,7 @@ fn try_with_and_without(
 
   base = goals.size
   :at_least(_, options) = goals[parent] else panic("the parent is a counted group")
+  proof a_part_uses_depth(goals, parent, [], options[at])
   goals.push(copy options[at])
   with_part = solve(facts, edit goals, edit candidate)
   goals.truncate(base)
@@ -194,6 +197,8 @@ fn try_with_and_without(
   // before the search noticed that those it has already chosen clash.
   group = copy goals[parent]
   if edit goals[parent] is :at_least(_, parts) { _ = parts.remove(at) }
+  proof one_part_fewer(group, at, goals[parent])
+  proof a_shorter_goal_uses_depth(old goals, parent, at, goals[parent])
   without_part = solve(facts, edit goals, edit candidate)
   goals[parent] = group
   if without_part is not :blocked(more) or not more.has(parent) { return without_part }
@@ -201,6 +206,22 @@ fn try_with_and_without(
   var blamed = more
   add_below(edit blamed, reasons, base)
   :blocked(blamed)
+}
+
+// For those who miss a part of a counted group, the group is the same without it.
+proof fn one_part_fewer(group: Item, at: Int, shorter: Item) {
+  require 0 <= at < parts_of(group).size
+  require group is :at_least(count, parts)
+    and shorter is :at_least(same, fewer)
+    and same == count
+    and fewer == parts.without(at)
+  claim every applicant: List<Int> {
+    if meets(shorter, applicant) {
+      meets(group, applicant)
+    } else {
+      not meets(group, applicant) or meets(parts_of(group)[at], applicant)
+    }
+  }
 }
 
 fn add_below(edit set: Set<Int>, more: Set<Int>, limit: Int) {
