@@ -90,11 +90,7 @@ pub proof fn a_shorter_goal_uses_depth(goals: [Item], parent: Int, at: Int, shor
   claim depth_left(goals.with_item_at(parent, shorter)) < depth_left(goals)
 
   spec changed = goals.with_item_at(parent, shorter)
-  if parent == 0 {
-    prove changed[1..] == goals[1..]
-    sum_without(parts_of(goals[0]), at, part => unused_size(part, goals[1..]))
-  } else {
-    prove changed[1..] == goals[1..].with_item_at(parent - 1, shorter)
+  if parent > 0 {
     a_shorter_goal_uses_depth(goals[1..], parent - 1, at, shorter)
     stricter_goals_use_more(goals[0], goals[1..], changed[1..])
   }
