@@ -127,7 +127,9 @@ fn dead_ends_in(
 
       besides = needed_besides(item, at)
       proof into_alternative(context, item, route, alternative, besides)
-      others = context + besides
+
+      // An "at least one" group adds nothing, so it needn't copy a context that may be long.
+      others: [Item] = if besides.is_empty() { context } else { context + besides }
       further: ProofOnly<List<Item>> = proof_only(route + [alternative])
       together = all_of(others + [alternative])
       proof joined(facts, others, alternative, further, together)
