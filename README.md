@@ -1,7 +1,7 @@
 # eligibility
 
 Reads a file of scholarship rules, prints each award as a checklist that students can read, and warns
-of conditions that nobody could meet and of "at least one" groups that nobody could fail.
+of conditions that nobody could meet and of "at least" groups that nobody could fail.
 
     stet build                          # builds tmp/main
     tmp/main examples/nursing.rules     # with no file, it reads standard input
@@ -91,6 +91,36 @@ Write a long list, such as ZIP codes, as a choice with `in`, as in `zip in ("606
 overlapping lists of 1,000 written that way get no warnings. If you require two `or` lists instead,
 each code that's in only one of them gets a warning, since nobody can qualify by it.
 
+### Counted groups
+
+A counted group can go wherever a condition can:
+
+    at least 2 of (firstgen, age >= 25, income <= 40,000, (pell or rural))
+    at most 1 of (pell, veteran, athlete)
+
+- A part is a condition, a group in parentheses or another counted group, with or without `not`. Each
+  true part counts once, and a part that's written twice counts twice.
+- A comma straight after a number ends the part, unless a digit follows.
+- A bare `and` or `or` in the list is an error, since `(a, b and c)` looks like three parts.
+- With P parts, the count is a whole number from 1 to P for `at least`, and from 0 to P-1 for
+  `at most`.
+- The list's parentheses are one level of nesting. Facts can still be named `at`, `least`, `most` or
+  `of`.
+
+On the checklist, each part gets one box under a heading such as "At least 2 of these are true:". A
+tick always counts in the student's favor, so the parts are turned around where that's needed:
+
+| With P parts, this | is printed as |
+|-|-|
+| `at least N` | at least N of the parts |
+| `not at most N` | at least N+1 of the parts |
+| `at most N` | at least P-N of their opposites |
+| `not at least N` | at least P-N+1 of their opposites |
+
+A group that then needs just one part is an ordinary `or` group, and one that needs them all is an
+ordinary `and` group, both on the checklist and in warnings. No other counted group is merged with a
+group around it or inside it.
+
 ## Warnings
 
 `tmp/main examples/clashing.rules` shows the two kinds about what nobody can meet:
@@ -127,6 +157,22 @@ checklist. A group is judged alone, against the declared facts, so
 `age >= 18 and (age >= 16 or veteran)` gets no warning. Nor does a single condition that everybody
 meets.
 
+All three kinds cover counted groups. One that nobody can fail rules nobody out. Each part is an
+alternative, which is impossible if nobody can meet it along with enough of the other parts and
+whatever else is required. So `at least 2 of (age < 18, age > 21, age > 25)` gets:
+
+    a.rules:2:28: warning: one way to qualify for "A" is impossible, but another remains
+      The impossible alternative is the condition at line 2, column 28.
+      No applicant can meet all of these:
+        - At least one of these is true:
+          - Your age is more than 21 (line 2, column 38)
+          - Your age is more than 25 (line 2, column 48)
+        - Your age is less than 18 (line 2, column 28)
+      Line 1 says that `age` is a whole number from 0 to 120.
+
+In a clash, a group's number drops by one for each part that's left out or listed separately, so the
+clash is true as it reads.
+
 The search for clashes is exact and always ends, but has no time limit. The checklists are printed
 before it starts.
 
@@ -139,6 +185,11 @@ before it starts.
 | A table of 1,000 rows that lets everyone in | a few seconds, or half a minute for 4,000 rows |
 | An `or` list of 2,000 `!=` conditions, any two of which let everyone in | about a second, or 20 for 10,000 |
 | Two `or` lists of 1,000 numbers that have few in common | minutes, as nearly every number gets a long warning |
+| `at least 20 of` 40 yes-or-no facts, even with 21 of them ruled out | well under a second |
+| A counted group of 3,000 parts | under a second, or 7 for 10,000 and a minute for 25,000. A clash that needs 1,500 of the 3,000 takes 4 seconds |
+| Counted groups whose counts contradict each other over the same facts, such as `at least 10 of` and `at most 9 of` one list of 20 | a second for 20 facts and four times as long for each two more, so far too long for 40 |
+| A counted group that needs 20 parts from 20 pairs that exclude each other, such as `a` and `not a` | a few seconds, and about twice as long for each further pair |
+| A clash that runs through 80 nested counted groups | under a second, or up to half a minute for 200 |
 | A logic puzzle with over a hundred interlocking groups | minutes, or far longer |
 
 ## What's proved, and what's tested
@@ -147,13 +198,14 @@ The proofs start from the rule as it was parsed, and stop before it's put into w
 
 **Checklists** (src/checklist.stet)
 
-- A checklist's conditions and groups admit exactly the same applicants as the rule.
+- A checklist's conditions and groups admit exactly the same applicants as the rule. That includes
+  counted groups, however they're nested or negated.
 - It has each of the rule's conditions, turned around where it's negated, and no others.
 
 **Contradictions** (src/review.stet, whose terms are in src/blame.stet)
 
 - An award is found impossible exactly when the rule admits no possible applicant. So one impossible
-  alternative never condemns an award that has another way to qualify.
+  alternative, or part of a counted group, never condemns an award that has another way to qualify.
 - Nobody can qualify by an alternative that's blamed. If the award is possible, every alternative by
   which nobody can qualify is blamed, or is inside one that is.
 - Each finding has at least one clash, and no possible applicant could meet any clash.
@@ -162,7 +214,8 @@ The proofs start from the rule as it was parsed, and stop before it's put into w
 
 **Requirements that rule nobody out** (src/loopholes.stet)
 
-- Each finding is an "at least one" group of the checklist that no possible applicant could fail.
+- Each finding is an "at least one" group or a counted group of the checklist that no possible
+  applicant could fail.
 - Every such group is found, or is inside one that is.
 - Each finding has at least one clash, and no possible applicant could meet any clash.
 - A clash has only the group's own conditions, turned around. Those conditions would let everyone in
@@ -190,18 +243,20 @@ The proofs above treat each answer as a point on its fact's scale.
 Only tested:
 
 - That the parser builds the facts and the rule that the text says, which files it refuses, and where
-  an error points.
+  an error points. That includes reading `at most N` as `not at least N+1`.
+- That a counted group is merged just when it needs one part or all of them.
 - That each condition gets a line and column of its own. The proofs about clashes tell conditions
   apart by those.
 - The wording, including the lines and columns that a warning cites. Tests draw random facts and
   rules, read the printed checklists and clashes back word for word, and try them on every kind of
   applicant.
 - That the command prints what was worked out, and its exit codes.
-- That a clash is grouped as the checklist is, and that no alternative is reported twice.
+- That a clash is grouped as the checklist is, with each condition once and each count lowered by just
+  the parts that are left out, and that no alternative is reported twice.
 - That a group inside one that rules nobody out isn't reported too, and that these warnings come in
   the file's order, after the award's others, which they leave as they are.
 - That separate clashes are all listed, where each is enough by itself.
 - That it doesn't crash. Indexes and arithmetic that the compiler can't prove safe are checked at run
   time, and a failed check stops the command.
-- That very large files finish (test/large.sh and test/tables.sh). The times above were measured by
-  hand.
+- That very large files finish (test/large.sh, test/tables.sh and test/counted.sh). The times above
+  were measured by hand.
