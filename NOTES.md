@@ -1,7 +1,13 @@
 # Notes
 
 ## Open questions
-None.
+The ticket for ranges clashes with rule 1 in two places, and the rule was kept. Is that what you want?
+- It joins limits "under one heading", but they're only joined under "all of these". Under "at least
+  one" or "at least 2", each limit earns a tick by itself, so one box would change who qualifies:
+  `age < 18 or age >= 65` would become "at least 65 but less than 18".
+- It says "between" whenever both ends are included, but `gpa >= 3.8 and gpa <= 3.5` is printed as "at
+  least 3.8 but at most 3.5". Nobody meets that, yet a student with 3.6 would tick "between 3.8 and
+  3.5, inclusive".
 
 ## Rules that must always hold
 1. If I tick my way through the checklist, I get the same answer as the file gives, even where a
@@ -20,6 +26,9 @@ None.
    the checklist, however it's nested or negated.
 10. Rules 2 to 8 cover counted groups too. Each of their parts is an alternative, so one impossible
     part never condemns an award while enough others remain.
+11. A range's line has both numbers as I wrote them, and is right about whether each end is included.
+12. Joining limits into a range changes no warning, error or exit code. A warning lists each condition
+    separately, with its own line and column.
 
 ## Other rules
 - Facts are independent: any mix of possible answers is a possible applicant. A fact can't be
@@ -37,6 +46,9 @@ None.
 - Control characters other than tabs are refused, even in comments. A run of spaces in quotes counts
   as one, and those at the ends are dropped.
 - A number is printed as it was written.
+- A counted group that needs all its parts is headed "all of these", so its limits are joined too.
+- A limit that's written twice counts as several, so it stops a join. Equal ends are joined as any others
+  are, as in "between 18 and 18, inclusive".
 - A counted group's count is read as any whole number is, so `2.0` is refused. A mistake in its list
   is reported ahead of a count that's out of range.
 - A comma only ends a number inside a counted group's list. Anywhere else, `40,` is a malformed number.
