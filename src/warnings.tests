@@ -1,5 +1,6 @@
 import ./model { Formula, World }
 import ./parser
+import ./unjoined
 
 fn warnings_in(text: Str) -> List<Warning> {
   file = parser.parse(text)
@@ -136,7 +137,7 @@ test "a clash reads true with each condition once, and with none to spare" (seed
 test "a clash cites each condition where the file has it, in the checklist's words" (seed: u64) {
   for world in model.worlds(seed) {
     text = world.file()
-    printed = wording.checklists(parser.parse(text))
+    printed = unjoined.checklists(text)
     sentences = printed.lines().filter_map(line => line.cut_text("[ ] Fact ").1)
 
     var citations = List<Text>()
@@ -183,7 +184,7 @@ fn groups_nobody_fails(world: World, part: Part) -> List<Part> {
 }
 
 fn expected_loopholes(world: World) -> List<Part> {
-  printed = wording.checklists(parser.parse(world.file()))
+  printed = unjoined.checklists(world.file())
   formula = model.read_back(printed.lines()[2..])
   groups_nobody_fails(world, Part { formula, start: model.first_line })
 }
