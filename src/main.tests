@@ -57,9 +57,8 @@ test "warnings go to standard error, and the checklists keep every condition" wi
     Honors Prize
     ============
     You are eligible if all of these are true:
-      [ ] Your grade average is at least 3.8
+      [ ] Your grade average is at least 3.8 but at most 3.5
       [ ] Your age is at most 30
-      [ ] Your grade average is at most 3.5
 
     """
   stderr = """
@@ -522,6 +521,152 @@ test "a counted group that nobody can fail rules nobody out" with scenarios {
 
     """
   with_file(student_facts + awards, () => {
+    expect run_command("in") == CommandResult { stdout, stderr }
+  })
+}
+
+// An award after these is on line 5.
+const band_facts = """
+  fact age "Your age": whole number from 0 to 120
+  fact gpa "Your GPA": number from 0 to 4.0
+  fact sai "Your aid index": whole number from -1,500
+  fact pell: yes "You have a Pell Grant", no "You have no Pell Grant"
+
+  """
+
+test "a range takes one box, where the earlier of its limits was" with scenarios {
+  awards = """
+    award "A" \{ age <= 24 and pell and age >= 18 and gpa >= 3.0 and sai <= 5,000 }
+
+    """
+  stdout = """
+    A
+    =
+    You are eligible if all of these are true:
+      [ ] Your age is between 18 and 24, inclusive
+      [ ] You have a Pell Grant
+      [ ] Your GPA is at least 3.0
+      [ ] Your aid index is at most 5,000
+
+    """
+  with_file(band_facts + awards, () => { expect run_command("in") == CommandResult { stdout } })
+}
+
+test "a range that leaves out an end keeps each end's words" with scenarios {
+  awards = """
+    award "A" \{ gpa >= 3.0 and gpa < 3.50 }
+    award "B" \{ sai <= 7,395 and sai > -1,500 and age > 17 and age < 25 }
+
+    """
+  stdout = """
+    A
+    =
+    You are eligible if this is true:
+      [ ] Your GPA is at least 3.0 but less than 3.50
+
+    B
+    =
+    You are eligible if all of these are true:
+      [ ] Your aid index is more than -1,500 but at most 7,395
+      [ ] Your age is more than 17 but less than 25
+
+    """
+  with_file(band_facts + awards, () => { expect run_command("in") == CommandResult { stdout } })
+}
+
+test "limits are joined after they're turned around and their groups are merged" with scenarios {
+  awards = """
+    award "A" \{ pell and not (age < 18 or age > 24) }
+    award "B" \{ gpa >= 2.5 and (pell and not gpa >= 3.0) }
+
+    """
+  stdout = """
+    A
+    =
+    You are eligible if all of these are true:
+      [ ] You have a Pell Grant
+      [ ] Your age is between 18 and 24, inclusive
+
+    B
+    =
+    You are eligible if all of these are true:
+      [ ] Your GPA is at least 2.5 but less than 3.0
+      [ ] You have a Pell Grant
+
+    """
+  with_file(band_facts + awards, () => { expect run_command("in") == CommandResult { stdout } })
+}
+
+test "a range replaces its group, but doesn't reach into another" with scenarios {
+  awards = """
+    award "A" \{ pell or (sai >= 0 and sai <= 7,395) }
+    award "B" \{ age >= 18 and (pell or age <= 24) }
+
+    """
+  stdout = """
+    A
+    =
+    You are eligible if at least one of these is true:
+      [ ] You have a Pell Grant
+      [ ] Your aid index is between 0 and 7,395, inclusive
+
+    B
+    =
+    You are eligible if all of these are true:
+      [ ] Your age is at least 18
+      [ ] At least one of these is true:
+          [ ] You have a Pell Grant
+          [ ] Your age is at most 24
+
+    """
+  with_file(band_facts + awards, () => { expect run_command("in") == CommandResult { stdout } })
+}
+
+test "a second lower limit stops a join, and `!=` doesn't" with scenarios {
+  awards = """
+    award "A" \{ gpa >= 2.0 and age != 21 and age >= 18 and gpa >= 3.0 and gpa <= 3.5 and age <= 24 }
+
+    """
+  stdout = """
+    A
+    =
+    You are eligible if all of these are true:
+      [ ] Your GPA is at least 2.0
+      [ ] Your age is not 21
+      [ ] Your age is between 18 and 24, inclusive
+      [ ] Your GPA is at least 3.0
+      [ ] Your GPA is at most 3.5
+
+    """
+  with_file(band_facts + awards, () => { expect run_command("in") == CommandResult { stdout } })
+}
+
+test "a warning lists a range's limit by itself" with scenarios {
+  awards = """
+    award "A" \{ age >= 18 and age <= 24 and (pell or age > 30) }
+
+    """
+  stdout = """
+    A
+    =
+    You are eligible if all of these are true:
+      [ ] Your age is between 18 and 24, inclusive
+      [ ] At least one of these is true:
+          [ ] You have a Pell Grant
+          [ ] Your age is more than 30
+
+    """
+  stderr = """
+
+    in:5:50: warning: one way to qualify for "A" is impossible, but another remains
+      The impossible alternative is the condition at line 5, column 50.
+      No applicant can meet all of these:
+        - Your age is at most 24 (line 5, column 27)
+        - Your age is more than 30 (line 5, column 50)
+      Line 1 says that `age` is a whole number from 0 to 120.
+
+    """
+  with_file(band_facts + awards, () => {
     expect run_command("in") == CommandResult { stdout, stderr }
   })
 }

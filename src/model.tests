@@ -137,7 +137,7 @@ fn draw_counted(edit rng: random.Rng, facts: [Fact], depth: Int) -> Formula {
 }
 
 // Counts a written number's ten-millionths, a digit at a time.
-fn value_of(number: Str) -> i128 {
+pub fn value_of(number: Str) -> i128 {
   var digits: i128 = 0, unit: i128 = 10_000_000, is_past_point = false
   for byte in number.bytes {
     if byte == '-' { unit = -unit }
@@ -272,8 +272,24 @@ fn read_sentence(sentence: Str) -> Formula {
   if rest == "true" { return :affirms(fact) }
   if rest == "false" { return :negated(:affirms(fact)) }
   if rest.has('"') { return read_choices(fact, rest) }
+  if rest.strip_prefix("between ") is some(ends) { return read_between(fact, ends) }
+  if rest.cut_text(" but ") is (lower, some(upper)) {
+    return :all([read_comparison(fact, lower), read_comparison(fact, upper)])
+  }
 
-  (words, some(number)) = rest.cut_last(' ') else panic("can't read {sentence}")
+  read_comparison(fact, rest)
+}
+
+// To a student, 4 is between 5 and 3 just as it's between 3 and 5.
+fn read_between(fact: Int, phrase: Str) -> Formula {
+  numbers = phrase.strip_suffix(", inclusive") else panic("can't read {phrase}")
+  [low, high] =
+    numbers.split_text(" and ").list().sorted_by(value_of) else panic("can't read {phrase}")
+  :all([:compares(fact, ">=", low, value_of(low)), :compares(fact, "<=", high, value_of(high))])
+}
+
+fn read_comparison(fact: Int, phrase: Str) -> Formula {
+  (words, some(number)) = phrase.cut_last(' ') else panic("can't read {phrase}")
   symbol = match words {
     "less than" => "<"
     "at most" => "<="
@@ -281,7 +297,7 @@ fn read_sentence(sentence: Str) -> Formula {
     "not" => "!="
     "at least" => ">="
     "more than" => ">"
-    else => panic("can't read {sentence}")
+    else => panic("can't read {phrase}")
   }
 
   :compares(fact, symbol, number, value_of(number))

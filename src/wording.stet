@@ -1,7 +1,8 @@
 // Puts checklists into everyday words.
 import unicode
+import ./boxes { Checkbox, Heading }
 import ./checklist { Item }
-import ./rules { Award, Comparison, Condition, Fact, RuleFile }
+import ./rules { Award, Comparison, Condition, Fact, RuleFile, Test }
 
 // Returns the checklists of all the file's awards, with a blank line between each two.
 pub fn checklists(file: RuleFile) -> Text {
@@ -12,33 +13,28 @@ pub fn checklists(file: RuleFile) -> Text {
 
 fn award_checklist(facts: [Fact], award: Award) -> Text {
   var out = "{award.title}\n{"=".repeat(unicode.display_width(award.title))}\n"
-  item = checklist.of(award.rule)
-  match item {
-    :check(_) => {
-      out.add("You are eligible if this is true:\n")
-      add_item(edit out, facts, item, "  ")
-    }
-    :all(parts) => {
-      out.add("You are eligible if all of these are true:\n")
-      for part in parts { add_item(edit out, facts, part, "  ") }
-    }
-    :any(parts) => {
-      out.add("You are eligible if at least one of these is true:\n")
-      for part in parts { add_item(edit out, facts, part, "  ") }
-    }
-    :at_least(count, parts) => {
-      out.add("You are eligible if at least {count} of these are true:\n")
-      for part in parts { add_item(edit out, facts, part, "  ") }
-    }
+  box = boxes.of(checklist.of(award.rule))
+  if box is :group(heading, parts) {
+    out.add("You are eligible if {heading_text(heading).lower_ascii()}\n")
+    for part in parts { add_box(edit out, facts, part, "  ") }
+  } else {
+    out.add("You are eligible if this is true:\n")
+    add_box(edit out, facts, box, "  ")
   }
 
   out
 }
 
-fn add_item(edit out: Text, facts: [Fact], item: Item, indent: Str) {
-  out.add("{indent}[ ] {label(facts, item)}\n")
-  if item is :all(parts) | :any(parts) | :at_least(_, parts) {
-    for part in parts { add_item(edit out, facts, part, "{indent}    ") }
+fn add_box(edit out: Text, facts: [Fact], box: Checkbox, indent: Str) {
+  line = match box {
+    :single(condition) => sentence(facts[condition.fact], condition)
+    :range(lower, upper) => range_sentence(facts[lower.fact], lower.test, upper.test)
+    :group(heading, _) => heading_text(heading)
+  }
+
+  out.add("{indent}[ ] {line}\n")
+  if box is :group(_, parts) {
+    for part in parts { add_box(edit out, facts, part, "{indent}    ") }
   }
 }
 
@@ -46,9 +42,17 @@ fn add_item(edit out: Text, facts: [Fact], item: Item, indent: Str) {
 pub fn label(facts: [Fact], item: Item) -> Text {
   match item {
     :check(condition) => sentence(facts[condition.fact], condition)
-    :all(_) => "All of these are true:"
-    :any(_) => "At least one of these is true:"
-    :at_least(count, _) => "At least {count} of these are true:"
+    :all(_) => heading_text(:all)
+    :any(_) => heading_text(:any)
+    :at_least(count, _) => heading_text(:at_least(count))
+  }
+}
+
+fn heading_text(heading: Heading) -> Text {
+  match heading {
+    :all => "All of these are true:"
+    :any => "At least one of these is true:"
+    :at_least(count) => "At least {count} of these are true:"
   }
 }
 
@@ -64,6 +68,18 @@ fn sentence(fact: Fact, condition: Condition) -> Text {
     (:yes_no(about), :yes) => about.yes
     (:yes_no(about), :no) => about.no
     else => panic("the parser only gives a fact the tests that suit its kind")
+  }
+}
+
+fn range_sentence(fact: Fact, lower: Test, upper: Test) -> Text {
+  (:number(about), :compare(above, low), :compare(below, high)) = (fact.kind, lower, upper)
+    else panic("a range's limits are comparisons, which the parser only gives a number fact")
+
+  // A student with 3.6 would tick "between 3.8 and 3.5", which nobody meets.
+  if above is :at_least and below is :at_most and low.point <= high.point {
+    "{about.subject} is between {low.written} and {high.written}, inclusive"
+  } else {
+    "{about.subject} is {phrase(above)} {low.written} but {phrase(below)} {high.written}"
   }
 }
 

@@ -1,5 +1,6 @@
 import ./model
 import ./parser
+import ./unjoined
 
 const declared_facts = """
   fact gpa "Your GPA": number
@@ -11,7 +12,7 @@ fn printed(awards: Str) -> Text { checklists(parser.parse("{declared_facts}\n{aw
 
 // Returns the sentences for a condition and for its negation.
 fn both_ways(condition: Str) -> List<Text> {
-  lines = printed("award \"A\" \{ {condition} and not {condition} }").lines()
+  lines = printed("award \"A\" \{ {condition} or not {condition} }").lines()
   lines[3..].map(line => Text(line.trim_prefix("  [ ] ")))
 }
 
@@ -28,6 +29,23 @@ test "choices and yes-or-no facts read as sentences" {
     `Your field is "Law", "Film or TV" or "Art"`,
     `Your field is neither "Law", "Film or TV" nor "Art"`,
   ]
+}
+
+fn only_box(rule: Str) -> Text {
+  text = printed("award \"A\" \{ {rule} }")
+  text.trim_prefix("A\n=\nYou are eligible if this is true:\n  [ ] ").trim_suffix("\n")
+}
+
+test "a range says which ends are included, and keeps their spelling" {
+  expect only_box("gpa <= 1,000 and gpa >= 2.50") == "Your GPA is between 2.50 and 1,000, inclusive"
+  expect only_box("gpa < 1000 and gpa >= 2.50") == "Your GPA is at least 2.50 but less than 1000"
+  expect only_box("gpa > -2 and gpa <= -1.0") == "Your GPA is more than -2 but at most -1.0"
+  expect only_box("gpa > 2 and gpa < 3") == "Your GPA is more than 2 but less than 3"
+}
+
+test "a range isn't worded with `between` if its ends are the wrong way round" {
+  expect only_box("gpa >= 3.000001 and gpa <= 3") == "Your GPA is at least 3.000001 but at most 3"
+  expect only_box("gpa >= 3.0 and gpa <= 3") == "Your GPA is between 3.0 and 3, inclusive"
 }
 
 test "each award has a title, and its groups are indented" {
@@ -66,4 +84,81 @@ test "the printed words admit the same people as the file's text" (seed: u64) {
 
 test "a text is printed with its invisible characters, which some spellings need" {
   expect printed("award \"دانش\u{200c}آموز\" \{ veteran }").starts_with("دانش\u{200c}آموز\n")
+}
+
+// A printed line, with the boxes that are directly under it.
+data Outline { line: Text, under: List<Outline> = [] }
+
+fn outlines(lines: [Str], indent: Str) -> List<Outline> {
+  starts = List.filled_by(lines.size, at => at).filter(at => lines[at].starts_with("{indent}[ ] "))
+  List.filled_by(starts.size, index => {
+    end = starts.get(index + 1) else lines.size
+    Outline {
+      line: lines[starts[index]].trim_prefix("{indent}[ ] "),
+      under: outlines(lines[starts[index] + 1..end], "{indent}    "),
+    }
+  })
+}
+
+fn outline_of(award: Str) -> Outline {
+  Outline { line: award.lines()[2], under: outlines(award.lines()[3..], "  ") }
+}
+
+// Joins ranges by the printed words alone, as README.md describes it.
+fn joined_by_hand(outline: Outline) -> Outline {
+  var under = outline.under.map(joined_by_hand)
+  if not outline.line.lower_ascii().ends_with("all of these are true:") {
+    return Outline { ..outline, under }
+  }
+
+  for subject in Set.of(outline.under.map(box => Text(box.line.cut_text(" is ").0))) {
+    [lower] = limits_on(under, subject, ["at least", "more than"]) else continue
+    [upper] = limits_on(under, subject, ["at most", "less than"]) else continue
+    is_between = (lower.words, upper.words) is ("at least", "at most")
+      and model.value_of(lower.number) <= model.value_of(upper.number)
+    under[min(lower.at, upper.at)].line = if is_between {
+      "{subject} is between {lower.number} and {upper.number}, inclusive"
+    } else {
+      "{subject} is {lower.words} {lower.number} but {upper.words} {upper.number}"
+    }
+
+    _ = under.remove(max(lower.at, upper.at))
+  }
+
+  if under.size > 1 { return Outline { ..outline, under } }
+  if outline.line == "All of these are true:" { return under[0] }
+
+  Outline { line: "You are eligible if this is true:", under }
+}
+
+data PrintedLimit { at: Int, words: Text, number: Text }
+
+fn limits_on(under: [Outline], subject: Str, wanted: [Str]) -> List<PrintedLimit> {
+  var found = List<PrintedLimit>()
+  for at, box in under {
+    rest = box.line.strip_prefix("{subject} is ") else continue
+    if rest.cut_last(' ') is (words, some(number)) and wanted.has(words) {
+      found.push(PrintedLimit { at, words, number })
+    }
+  }
+
+  found
+}
+
+test "a checklist has just the ranges that joining its lines by hand would give" (seed: u64) {
+  for world in model.worlds(seed) {
+    expect outline_of(checklists(parser.parse(world.file())))
+      == joined_by_hand(outline_of(unjoined.checklists(world.file())))
+  }
+}
+
+test "the worlds reach each kind of range" {
+  drawn = List.filled_by(30, seed => model.worlds(u64(seed))).flat_map(batch => copy batch)
+  text = drawn.map(world => checklists(parser.parse(world.file()))).join("")
+  expect text.contains(" is between ")
+  for lower in [" is at least ", " is more than "] {
+    for upper in [" but at most ", " but less than "] {
+      expect text.lines().any(line => line.contains(lower) and line.contains(upper))
+    }
+  }
 }

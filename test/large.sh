@@ -20,7 +20,8 @@ expect_count() {
 
 # Two conditions clash among 10,000.
 { repeat 10000 'f@ > 3 and'; echo 'f2500 < 2'; } | run
-expect_count 10001 out '[ ] Fact'
+expect_count 10000 out '[ ] Fact'
+expect_count 1 out '[ ] Fact 2500 is more than 3 but less than 2'
 expect_count 1 err 'nobody can qualify'
 expect_count 2 err '- Fact'
 expect_count 2 err '- Fact 2500 '
@@ -92,4 +93,10 @@ expect_count 1 err 'Nobody can fail the group of 2 conditions'
 echo "c in ($(seq -f '"c%g"' -s , 1000)) and c in ($(seq -f '"c%g"' -s , 901 1900))" |
   run "$(choices 2000 other)"
 expect_count 2 out '[ ] Choice'
+expect_count 0 err 'warning'
+
+# Each of 10,000 facts has a range, whose limits are 10,000 lines apart.
+{ repeat 10000 'f@ <= 9 and'; repeat 10000 'f@ >= 3 and'; echo 'f1 != 5'; } | run
+expect_count 10001 out '[ ] Fact'
+expect_count 10000 out ' is between 3 and 9, inclusive'
 expect_count 0 err 'warning'

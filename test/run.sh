@@ -25,9 +25,8 @@ END
 cat > expected <<'END'
 Adult Learner Grant
 ===================
-You are eligible if all of these are true:
-  [ ] Your age is at least 25
-  [ ] Your age is at most 60
+You are eligible if this is true:
+  [ ] Your age is between 25 and 60, inclusive
 END
 expect_exit 0 "$PROGRAM" good.rules
 diff expected out
@@ -47,6 +46,6 @@ expect_text out usage
 # Warnings that can't be written, as on a full disk, mustn't pass for a file that has none.
 { cat good.rules; echo 'award "Nobody" { age > 30 and age < 20 }'; } > clashing.rules
 expect_exit 3 sh -c '"$PROGRAM" clashing.rules 2> /dev/full'
-expect_text out 'Your age is less than 20'
+expect_text out 'Your age is more than 30 but less than 20'
 expect_exit 3 sh -c '"$PROGRAM" clashing.rules 2>&-'
 expect_exit 0 sh -c '"$PROGRAM" good.rules 2> /dev/full'
