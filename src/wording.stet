@@ -2,7 +2,7 @@
 import unicode
 import ./boxes { Checkbox, Heading }
 import ./checklist { Item }
-import ./rules { Award, Comparison, Condition, Fact, RuleFile, Test }
+import ./rules { Award, Comparison, Condition, Fact, RuleFile, Test, passes }
 
 // Returns the checklists of all the file's awards, with a blank line between each two.
 pub fn checklists(file: RuleFile) -> Text {
@@ -72,6 +72,20 @@ fn sentence(fact: Fact, condition: Condition) -> Text {
 }
 
 fn range_sentence(fact: Fact, lower: Test, upper: Test) -> Text {
+  // Both numbers are as they were written, and the words include an end just if it passes its test.
+  claim if fact.kind is :number(about)
+      and lower is :compare(:at_least | :more, low)
+      and upper is :compare(:at_most | :less, high) {
+    result == match (passes(lower, low.point), passes(upper, high.point)) {
+      (true, true) if low.point <= high.point =>
+        "{about.subject} is between {low.written} and {high.written}, inclusive"
+      (true, true) => "{about.subject} is at least {low.written} but at most {high.written}"
+      (true, false) => "{about.subject} is at least {low.written} but less than {high.written}"
+      (false, true) => "{about.subject} is more than {low.written} but at most {high.written}"
+      (false, false) => "{about.subject} is more than {low.written} but less than {high.written}"
+    }
+  }
+
   (:number(about), :compare(above, low), :compare(below, high)) = (fact.kind, lower, upper)
     else panic("a range's limits are comparisons, which the parser only gives a number fact")
 
