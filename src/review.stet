@@ -121,6 +121,7 @@ fn dead_ends_in(
       )
     }
     :any(alternatives) | :at_least(_, alternatives) => for at, alternative in alternatives {
+      // No dead end has been missed in the alternatives so far.
       invariant every done in alternatives[..at] {
         none_missed(facts, dead_ends, route[0], route + [done])
       }
