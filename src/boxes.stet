@@ -87,7 +87,7 @@ fn of_each(parts: [Item]) -> List<Checkbox> {
 }
 
 // Puts a range in place of the earlier of its limits, and drops the later.
-fn join_ranges(parts: [Checkbox]) -> List<Checkbox> {
+fn join_ranges(take parts: List<Checkbox>) -> List<Checkbox> {
   claim every applicant: List<Int> {
     (every box in result { ticks(box, applicant) })
       == every part in parts { ticks(part, applicant) }
@@ -102,20 +102,22 @@ fn join_ranges(parts: [Checkbox]) -> List<Checkbox> {
   }
 
   positions = sole_positions(parts)
+  ranges = parts.map(part => range_with(part, parts, positions))
+
+  // Both limits of a range agree on it, so the earlier one stands for the later.
+  prove every at, found in ranges {
+    if found is some(range) { 0 <= range.at <= at and ranges[range.at] == range }
+  }
+
   var joined = List<Checkbox>()
-  for at, part in parts {
-    invariant every done in parts[..at] {
-      joined.has(range_with(done, parts, positions)?.box else done)
-    }
-
+  for at, part in take parts {
+    // Each part so far is there, by itself or in its range, and nothing else is.
+    invariant every done in 0..at { joined.has(ranges[done]?.box else (old parts)[done]) }
     invariant every box in joined {
-      any source in parts {
-        box == (range_with(source, parts, positions)?.box else source)
-      }
+      any done in 0..at { box == (ranges[done]?.box else (old parts)[done]) }
     }
 
-    if range_with(part, parts, positions) is some(range) {
-      prove range.at <= at and range_with(parts[range.at], parts, positions) == range
+    if ranges[at] is some(range) {
       if range.at == at { joined.push(range.box) }
     } else {
       joined.push(part)
