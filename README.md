@@ -121,6 +121,27 @@ A group that then needs just one part is an ordinary `or` group, and one that ne
 ordinary `and` group, both on the checklist and in warnings. No other counted group is merged with a
 group around it or inside it.
 
+## Ranges
+
+Directly under an "all of these" heading, a fact's one lower limit ("at least" or "more than") and one
+upper limit ("at most" or "less than") share a box. It goes where the earlier of the two would have
+been, and has the lower limit first:
+
+| This | is printed as |
+|-|-|
+| `age >= 18 and not age > 24` | Your age is between 18 and 24, inclusive |
+| `gpa < 3.5 and gpa >= 3.0` | Your GPA is at least 3.0 but less than 3.5 |
+| `gpa >= 3.8 and gpa <= 3.5` | Your GPA is at least 3.8 but at most 3.5 |
+
+Nobody meets the last one, so it doesn't say "between 3.8 and 3.5", which a student might tick.
+
+- If a fact has several lower limits or several upper limits under that heading, each keeps its own
+  box. So does an `=` or `!=` condition, which doesn't stop a join.
+- A group that's left with just one box loses its heading, and that box takes its place. If it's the
+  whole award, the heading is "You are eligible if this is true:".
+- Limits directly under an "at least" heading aren't joined, since each earns a tick by itself. To make
+  a range one of those parts, put it in parentheses, as in `veteran or (age >= 18 and age <= 24)`.
+
 ## Warnings
 
 `tmp/main examples/clashing.rules` shows the two kinds about what nobody can meet:
@@ -139,8 +160,9 @@ group around it or inside it.
       Line 2 says that `gpa` is a number from 0 to 4.0.
 
 A warning words each condition as the checklist does, so one that's under a `not` is turned around,
-like `gpa > 3.5` above. It lists only conditions that the clash needs, so run the command again after
-mending one, in case it hid another.
+like `gpa > 3.5` above. A range's two limits stay separate, each with its own line and column. A warning
+lists only conditions that the clash needs, so run the command again after mending one, in case it hid
+another.
 
 The third kind is about an "at least one of these" group that every possible applicant meets, such as
 `age >= 21 or age <= 35`, or `not (age < 18 and age > 65)`:
@@ -194,13 +216,17 @@ before it starts.
 
 ## What's proved, and what's tested
 
-The proofs start from the rule as it was parsed, and stop before it's put into words.
+The proofs start from the rule as it was parsed, and stop before it's put into words, except for a
+range's sentence.
 
-**Checklists** (src/checklist.stet)
+**Checklists** (src/checklist.stet, src/boxes.stet and src/wording.stet)
 
 - A checklist's conditions and groups admit exactly the same applicants as the rule. That includes
   counted groups, however they're nested or negated.
 - It has each of the rule's conditions, turned around where it's negated, and no others.
+- Both still hold once ranges are joined, and each range is a lower and an upper limit on one fact.
+- Given those two limits, a range's sentence has both numbers as they were written, and is right about
+  whether each end is included.
 
 **Contradictions** (src/review.stet, whose terms are in src/blame.stet)
 
@@ -245,11 +271,14 @@ Only tested:
 - That the parser builds the facts and the rule that the text says, which files it refuses, and where
   an error points. That includes reading `at most N` as `not at least N+1`.
 - That a counted group is merged just when it needs one part or all of them.
+- That every pair of limits that should be joined is, and no other, where its box goes, and that a group
+  of one box loses its heading. Tests compare random checklists with joining their lines by hand.
+- That warnings keep a range's limits separate.
 - That each condition gets a line and column of its own. The proofs about clashes tell conditions
   apart by those.
-- The wording, including the lines and columns that a warning cites. Tests draw random facts and
-  rules, read the printed checklists and clashes back word for word, and try them on every kind of
-  applicant.
+- The rest of the wording, including the lines and columns that a warning cites. Tests draw random
+  facts and rules, read the printed checklists and clashes back word for word, and try them on every
+  kind of applicant.
 - That the command prints what was worked out, and its exit codes.
 - That a clash is grouped as the checklist is, with each condition once and each count lowered by just
   the parts that are left out, and that no alternative is reported twice.
