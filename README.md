@@ -216,55 +216,56 @@ before it starts.
 
 ## What's proved, and what's tested
 
-The proofs start from the rule as it was parsed, and stop before it's put into words, except for a
-range's sentence.
+The proofs are about a rule as the parser read it, and about what's worked out from that. That the parser
+reads your file rightly is only tested. So is all the wording, except for a range's sentence.
+
+A *possible applicant* is any mix of the answers that the facts' declarations allow. Facts are taken to
+be independent, so with two yes-or-no facts, `freshman and senior` counts as possible. A *clash* is what
+a warning lists under "No applicant can meet".
 
 **Checklists** (src/checklist.stet, src/boxes.stet and src/wording.stet)
 
 - A checklist's conditions and groups admit exactly the same applicants as the rule. That includes
-  counted groups, however they're nested or negated.
+  ranges and counted groups, however they're nested or negated.
 - It has each of the rule's conditions, turned around where it's negated, and no others.
-- Both still hold once ranges are joined, and each range is a lower and an upper limit on one fact.
-- Given those two limits, a range's sentence has both numbers as they were written, and is right about
-  whether each end is included.
+- Each range is a lower and an upper limit on one fact. Given those two limits, its sentence has both
+  numbers as they were written, and is right about whether each end is included.
 
 **Contradictions** (src/review.stet, whose terms are in src/blame.stet)
 
-- An award is found impossible exactly when the rule admits no possible applicant. So one impossible
+- An award is found impossible exactly when no possible applicant qualifies. So one impossible
   alternative, or part of a counted group, never condemns an award that has another way to qualify.
-- Nobody can qualify by an alternative that's blamed. If the award is possible, every alternative by
-  which nobody can qualify is blamed, or is inside one that is.
-- Each finding has at least one clash, and no possible applicant could meet any clash.
-- A clash has only the award's own conditions. They would rule out the award, or the blamed
-  alternative, even if all its other conditions were waived, and no fewer of them would.
+- An alternative is found impossible only if nobody can qualify by it. If the award is possible, every
+  such alternative is found, or is inside one that is.
+- Each award or alternative that's found impossible comes with at least one clash, and no possible
+  applicant could meet any clash.
+- A clash has only the award's own conditions. They rule out the award or the alternative even if all
+  the award's other conditions count as ticked, and none of them can be left out.
 
 **Requirements that rule nobody out** (src/loopholes.stet)
 
-- Each finding is an "at least one" group or a counted group of the checklist that no possible
-  applicant could fail.
-- Every such group is found, or is inside one that is.
-- Each finding has at least one clash, and no possible applicant could meet any clash.
+- An "at least one" group or a counted group is found to rule nobody out only if no possible applicant
+  could fail it. Every such group on the checklist is found, or is inside one that is.
+- Each group that's found comes with at least one clash, and no possible applicant could meet any clash.
 - A clash has only the group's own conditions, turned around. Those conditions would let everyone in
-  even if none of the group's others could be ticked, and no fewer of them would.
+  even if none of the group's others could be ticked, and none of them can be left out.
 
 **Numbers and choices** (src/scale.stet and src/well_formed.stet)
 
-The proofs above treat each answer as a point on its fact's scale.
-
-- Written numbers keep their order there, and there's a point between any two different decimals.
-- Any answer that's a fraction, however large or precise, has a point that compares with every
-  written number as the answer does. Every point stands for some answer. For a whole-number fact,
-  the same goes for whole answers.
-- A parsed fact's scale has just the answers that its range or its choices allow. Each condition is
-  about a declared fact, and has a number on that fact's scale or choices from its list.
+- Numbers are compared exactly, so `3.5` equals `3.50`, and nothing is rounded.
+- No answer is overlooked, however large it is or however many decimals it has, and none is invented. So
+  a GPA can lie between 3.000001 and 3.000002, but a whole-number age can't lie between 17 and 18.
+- A fact's possible answers are just those that its range or its choices allow. Each condition is about
+  a declared fact, and has that fact's kind of number, or choices from its list.
 
 **The command**
 
 - No checklist is printed unless the parser has accepted the file.
-- As many warnings are worded for an award as there are findings, of all three kinds.
+- The number of warnings worded for an award is the number of problems found, of all three kinds.
 - It never exits with 0 after failing to write a warning.
 - Parsing, wording the checklists and working out the warnings all come to an end. That doesn't say
-  how soon, or rule out ending in a crash.
+  how soon, or rule out ending in a crash. REVIEWS.md has a short rule that takes minutes, and an
+  enormous one that crashes.
 
 Only tested:
 
