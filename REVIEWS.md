@@ -1,5 +1,71 @@
 # Reviews
 
+## 2027-01-07, at 86e63d9
+
+One new bug, of speed. No wrong checklist or warning was found. The code hasn't changed since the review
+below, so its bug and its questions are still open.
+
+### Bug: an award that adds up grade points over 8 to 12 courses takes minutes, or longer
+
+An A earns 4 points, a B 3, a C 2 and a D 1. README.md says that a part that's written twice counts twice,
+so each grade is written once for each of its points. The award has just one counted group:
+
+    points() {  # courses, points needed
+      seq $1 | sed 's/.*/fact g& "Your grade in course &": one of "A", "B", "C", "D", "F"/'
+      L=$(for c in $(seq $1); do for g in A A A A B B B C C D; do echo "g$c = \"$g\""; done; done | paste -sd,)
+      echo "award \"Honors\" { at least $2 of ($L) }"
+      echo 'award "Other" { g1 = "A" and g1 = "B" }'
+    }
+    points 10 37 > points.rules
+    tmp/main points.rules
+
+| Input | The right warnings for Honors, and why | The program |
+|-|-|-|
+| `points 10 37`, an average of 3.7 | none: nine As and a D make 37, so every part can be used | took 80 to 90 s |
+| `points 12 45`, an average of 3.75 | none: eleven As and a D make 45 | was stopped after 500 s |
+| `points 8 30`, an average of 3.75 | one for each D: seven As and a D make only 29 | was stopped after 500 s |
+
+- **The right answer** is those, and one warning for Other, within seconds. The rules have 80 to 120
+  conditions, and README.md gives "usually under a second" for hundreds. Its nearest slow row, for 20
+  pairs that exclude each other, says a few seconds. Each of the three takes under 0.1 s when a course's
+  parts are written as `g1 in ("A"), g1 in ("A", "B")` and so on, which admits the same applicants.
+- **The program** printed the checklists and then nothing more, so the two runs that were stopped gave no
+  warning at all, even for Other. Staff can't foresee it, since `points 10 35` takes 0.2 s and
+  `points 8 28` the same. A rubric of five scores, whose bands earn 10, 6 or 3 points and which needs 45
+  of the 50, took 143 s.
+
+### Named gaps, for the owner to decide
+
+Each is as README.md or NOTES.md describes it, but could hurt a user. The review below has four more.
+
+- **Should a single condition that everybody meets get a warning?** With a GPA from 0 to 4.0,
+  `gpa <= 35` for `gpa <= 3.5` rules nobody out, and nothing says so. Nor does `gpa <= 3,500`, where the
+  comma was meant as a point. The opposite slip, `gpa >= 35`, does get a warning.
+- **Should a group be judged along with what else is required?** In
+  `gpa >= 3.5 and (gpa >= 3.0 or veteran)`, the group can't make a difference, and there's no warning.
+  Staff who meant to let veterans in on a lower GPA have shut them out.
+- **Should an impossible award have an exit code of its own?** It exits with 0, and its checklist looks
+  like any other. So `tmp/main FILE > students.txt && publish` hands out an award that nobody can win.
+- **Should straight and curly apostrophes count as the same, and hyphens and dashes?** "St. Mary's" and
+  "St. Mary’s" can be two choices of one fact, and so can "K-12" and "K–12". To require one and rule out
+  the other gets no warning. Pasting from a word processor makes this likelier than the Cyrillic А below.
+
+### What was tried
+
+- For speed and crashes, about 4,500 awards of the shapes that an office might write: caps on a part of a
+  course list, prerequisites, waivers, exam scores, sliding scales and points. Apart from points, the
+  only slow ones had counts that contradict each other, which README.md names.
+- Income tables of 2,032 rows, by county and household size, flat, nested, negated and with a slip. None
+  took over 8 s or 30 MB, and nor did 200 awards over 42,000 ZIP codes.
+- Signals while it reads and while it searches, a reader that stalls for 12 s, non-blocking and closed
+  streams, typing at a terminal, and odd file names and arguments. It never exited with 0 after losing
+  output, and printed no checklist for input that a signal had cut short.
+- UTF-16, bare CRs, repeated byte-order marks, no-break spaces, and slips such as `=>`, `40 000`, `$4`
+  and `18 <= a <= 24`. Each was read rightly, or refused with its place.
+- Other scripts. A fact's name can't have a combining mark, which rules out ordinary Hindi, Thai and Tamil
+  words, and a right-to-left mark is refused even in quotes. Those aren't counted as bugs, since the error
+  points at the character and nobody is misled.
+
 ## 2027-01-06, at 88857fa
 
 One bug, of speed. No wrong checklist or warning was found.
