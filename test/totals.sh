@@ -1,0 +1,68 @@
+#!/bin/sh
+# Runs the built program, $PROGRAM, on counted groups that can only be judged in time by adding up
+# their parts. Each has five seconds, with its parts in each of three orders.
+set -eu
+
+# Joins the lines on standard input by $1, in the order that $order names. It scatters them alike in
+# every run.
+joined() {
+  awk '{ print NR, NR * 7919 % 10007, $0 }' | case $order in
+    forward) cat ;;
+    backward) sort -rn ;;
+    scattered) sort -n -k 2 ;;
+  esac | cut -d ' ' -f 3- | sed "1!s/^/$1 /"
+}
+
+# Prints the part in $2 once for each of its $1 points.
+worth() { for _ in $(seq "$1"); do echo "$2"; done; }
+
+grades() {
+  for n in $(seq "$1"); do
+    worth 4 "g$n = \"A\""; worth 3 "g$n = \"B\""; worth 2 "g$n = \"C\""; worth 1 "g$n = \"D\""
+  done | joined ,
+}
+
+bands() {
+  for n in $(seq "$1"); do
+    worth 10 "s$n >= 90"; worth 6 "(s$n >= 80 and s$n < 90)"; worth 3 "(s$n >= 70 and s$n < 80)"
+  done | joined ,
+}
+
+fail() { echo "$name, $order: $1"; exit 1; }
+
+# Expects the rule in $3 to get $2 warnings, and a later award to get its own. $1 names the case.
+run() {
+  name=$1
+  {
+    seq 12 | sed 's/.*/fact g& "Grade &": one of "A", "B", "C", "D", "F"/'
+    seq 5 | sed 's/.*/fact s& "Score &": whole number from 0 to 100/'
+    echo "award \"A\" { $3 }"
+    echo 'award "Later" { g1 = "A" and g1 = "B" }'
+  } > rules
+  timeout 5 "$PROGRAM" rules > out 2> err || fail "exit code $? (124 is too slow)"
+  expect_count "$2" 'warning: .* "A"'
+  expect_count 1 'warning: nobody can qualify for "Later"'
+}
+
+expect_count() {
+  count=$(grep -c -- "$2" err || true)
+  [ "$count" = "$1" ] || fail "expected $1 lines with '$2', but got $count"
+}
+
+# Expects each line of the rule that has $1 to be called an impossible alternative.
+expect_impossible() {
+  for line in $(grep -n -- "$1" rules | grep -v ':fact' | cut -d : -f 1); do
+    expect_count 1 "^rules:$line:.* is impossible, but another remains"
+  done
+}
+
+for order in forward backward scattered; do
+  run '37 points from 10 courses' 0 "at least 37 of ($(grades 10))"
+  run '45 points from 12 courses' 0 "at least 45 of ($(grades 12))"
+
+  run '30 points from 8 courses' 8 "at least 30 of ($(grades 8))"
+  expect_impossible '"D"'
+
+  run '45 points from 5 scores' 15 "at least 45 of ($(bands 5))"
+  expect_impossible '>= 70'
+done
