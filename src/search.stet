@@ -5,9 +5,14 @@
 // candidate's answer. If it's a group, it adds a part of it as a goal, and for alternatives it
 // tries each in turn. For a counted group it tries one part, and then the group without that part.
 // A dead end says which goals are to blame, so the search can go straight back to one of those, and
-// doesn't retry every combination of choices that had nothing to do with it.
+// doesn't retry every combination of choices that had nothing to do with it. After a dead end in a
+// counted group, it also adds up whether any choice of parts could do. See tally.stet.
+part tally
+
 import ./checklist { Item, meets, parts_of }
-import ./progress { a_part_uses_depth, a_shorter_goal_uses_depth, depth_left, is_unused_part }
+import ./progress {
+  a_part_uses_depth, a_shorter_goal_uses_depth, depth_left, implies, is_unused_part,
+}
 import ./rules { Fact, Test, is_possible, passes, scale_end }
 
 // `blocked` has positions in the stack of goals.
@@ -64,7 +69,13 @@ pub fn can_be_met(facts: [Fact], take item: Item, edit candidate: List<Int>) -> 
   solve(facts, edit goals, edit candidate) is :found
 }
 
-fn solve(facts: [Fact], edit goals: List<Item>, edit candidate: List<Int>) -> Outcome {
+// `is_tallied` says that adding up has found no shortfall since the last goal was added.
+fn solve(
+  facts: [Fact],
+  edit goals: List<Item>,
+  edit candidate: List<Int>,
+  is_tallied: Bool = false,
+) -> Outcome {
   proved require is_possible(facts, candidate)
   claim goals == old goals and is_possible(facts, candidate)
   claim if result is :found {
@@ -92,7 +103,7 @@ fn solve(facts: [Fact], edit goals: List<Item>, edit candidate: List<Int>) -> Ou
       :at_least(count, parts) => {
         if parts.size < count { return :blocked(Set.of([missed])) }
         at = next_to_count(parts, goals, candidate)
-        return try_with_and_without(facts, at, missed, edit goals, edit candidate)
+        return try_with_and_without(facts, at, missed, is_tallied, edit goals, edit candidate)
       }
     }
   }
@@ -171,6 +182,7 @@ fn try_with_and_without(
   facts: [Fact],
   at: Size,
   parent: Size,
+  is_tallied: Bool,
   edit goals: List<Item>,
   edit candidate: List<Int>,
 ) -> Outcome {
@@ -187,11 +199,15 @@ fn try_with_and_without(
 
   base = goals.size
   :at_least(_, options) = goals[parent] else panic("the parent is a counted group")
+  part_count = options.size
   proof a_part_uses_depth(goals, parent, [], options[at])
   goals.push(copy options[at])
   with_part = solve(facts, edit goals, edit candidate)
   goals.truncate(base)
   if with_part is not :blocked(reasons) or reasons.all(reason => reason < base) { return with_part }
+
+  should_tally = not is_tallied and is_worth_tallying(part_count, parent, reasons)
+  if should_tally and shortfall(facts, goals, parent) is some(blamed) { return :blocked(blamed) }
 
   // The shorter group takes the group's place. On top of the stack, it would be given more parts
   // before the search noticed that those it has already chosen clash.
@@ -199,7 +215,7 @@ fn try_with_and_without(
   if edit goals[parent] is :at_least(_, parts) { _ = parts.remove(at) }
   proof one_part_fewer(group, at, goals[parent])
   proof a_shorter_goal_uses_depth(old goals, parent, at, goals[parent])
-  without_part = solve(facts, edit goals, edit candidate)
+  without_part = solve(facts, edit goals, edit candidate, is_tallied or should_tally)
   goals[parent] = group
   if without_part is not :blocked(more) or not more.has(parent) { return without_part }
 

@@ -1,0 +1,206 @@
+// Adds up, fact by fact, the most parts of a counted group that anyone could meet. If that's too
+// few, the search needn't try the combinations of them.
+//
+// A part that's about several facts goes with its first, and its conditions on the others count as
+// met. So a total may be too high, which only costs time, but it's never too low.
+part of search
+
+// Something that the goal at `source` asks of everyone.
+data Demand { item: read Item, source: Size }
+
+// The search's goals, with what they demand of each fact.
+type Tally { facts: [Fact], goals: [Item], demands: Map<Size?, List<Demand>> }
+  claim every _, listed in @demands { follow_from(listed, @goals) }
+
+spec fn follow_from(demands: [Demand], goals: [Item]) -> Bool {
+  every demand in demands {
+    demand.source < goals.size and implies(goals[demand.source], demand.item)
+  }
+}
+
+// No possible applicant who meets the blamed goals meets more than `most` of the parts.
+spec fn Tally.caps(self, blamed: Set<Int>, parts: [read Item], most: Int) -> Bool {
+  (every at in blamed { 0 <= at < @goals.size }) and every applicant: List<Int> {
+    if is_possible(@facts, applicant) and not misses_one(@goals, blamed, applicant) {
+      parts.count(part => meets(part, applicant)) <= most
+    }
+  }
+}
+
+// Says whether to add up the counted group at `group`, after one of its parts was blocked for these
+// reasons. A short group has few combinations and a very long one is slow to add up, so for those
+// it has to have taken more than a clash with one other goal. The answer only affects speed.
+fn is_worth_tallying(part_count: Size, group: Size, reasons: Set<Int>) -> Bool {
+  10 <= part_count <= 300 or reasons.size > 2 or reasons.has(group)
+}
+
+// Returns goals that can't all be met, if adding up shows that there are any. `group` is the
+// position of the counted group that the search is working on.
+fn shortfall(facts: [Fact], goals: [Item], group: Size) -> Set<Int>? {
+  proved require group < goals.size
+  claim if result is some(blamed) { cannot_all_be_met(facts, goals, blamed) }
+
+  tally = Tally(facts, goals)
+  :at_least(count, parts) = goals[group] else panic("the search is working on a counted group")
+  with_goal(try tally.too_few(count, borrowed(parts)), group)
+}
+
+// A group that needs all its parts demands each, even those that the search hasn't come to yet.
+fn Tally.new(facts: [Fact], goals: [Item]) -> Tally {
+  var demands = List<Demand>()
+  for source, goal in goals {
+    invariant follow_from(demands, goals)
+
+    if goal is :all(parts) {
+      for item in parts {
+        invariant follow_from(demands, goals)
+
+        demands.push(Demand { item, source })
+      }
+    } else {
+      demands.push(Demand { item: goal, source })
+    }
+  }
+
+  Tally { facts, goals, demands: demands.group_by(demand => first_fact(demand.item)) }
+}
+
+// Returns goals that keep anyone from meeting `count` of the parts, if adding up shows that.
+fn Tally.too_few(self, count: Int, take parts: List<read Item>) -> Set<Int>? {
+  claim if result is some(blamed) { @caps(blamed, old parts, count - 1) }
+
+  parts.sort_by_int(part => first_fact(part) else -1)
+  var total = 0, blamed = Set<Int>()
+  runs = parts.chunks_by(part => first_fact(part))
+  for at, run in runs {
+    invariant @caps(blamed, runs[..at].flat_map(each => each), total)
+
+    (most, reasons) = @most_met(first_fact(run[0]), run)
+    total += most
+    blamed.add_all(reasons)
+  }
+
+  if total < count { blamed } else { none }
+}
+
+// Returns the most of the parts that one answer to their fact can meet, and the goals that keep
+// that from being more.
+fn Tally.most_met(self, about: Size?, parts: [read Item]) -> (Int, Set<Int>) {
+  claim @caps(result.1, parts, result.0)
+
+  fact = about else return (parts.size, Set())
+  (most, blamed) = @best_answer(fact, parts, @demands.get(fact) else [])
+
+  // To blame goals that make no difference would send the search back to retry them.
+  if blamed.is_empty() or most < @best_answer(fact, parts, []).0 {
+    (most, blamed)
+  } else {
+    (most, Set())
+  }
+}
+
+// Does the same for just the answers that the demands allow.
+fn Tally.best_answer(self, fact: Size, parts: [read Item], demands: [Demand]) -> (Int, Set<Int>) {
+  proved require follow_from(demands, @goals)
+  claim @caps(result.1, parts, result.0)
+
+  var most = 0, answer = Int(@facts[fact].low), blamed = Set<Int>()
+  while answer <= @facts[fact].high {
+    decreases scale_end + 1 - answer
+    invariant every at in blamed { 0 <= at < @goals.size }
+    invariant every applicant: List<Int> {
+      if is_possible(@facts, applicant)
+          and applicant[fact] < answer
+          and not misses_one(@goals, blamed, applicant) {
+        parts.count(part => meets(part, applicant)) <= most
+      }
+    }
+
+    if demands.first_where(demand => next_chance(demand.item, fact, answer) > answer)
+        is some(demand) {
+      blamed.add(demand.source)
+      answer = next_chance(demand.item, fact, answer)
+      continue
+    }
+
+    (met, next) = chances(parts, fact, answer)
+    most = max(most, met)
+    answer = next
+  }
+
+  (most, blamed)
+}
+
+// Counts the parts that this answer may meet, and returns the next answer that may meet another.
+fn chances(parts: [read Item], fact: Size, answer: Int) -> (Int, Int) {
+  require answer <= scale_end
+  claim result.1 > answer
+  claim every applicant: List<Int> {
+    if fact < applicant.size and answer <= applicant[fact] < result.1 {
+      parts.count(part => meets(part, applicant)) <= result.0
+    }
+  }
+
+  var met = 0, next = scale_end + 1
+  for at, part in parts {
+    invariant next > answer
+    invariant every applicant: List<Int> {
+      if fact < applicant.size and answer <= applicant[fact] < next {
+        parts[..at].count(each => meets(each, applicant)) <= met
+      }
+    }
+
+    chance = next_chance(part, fact, answer)
+    if chance == answer { met += 1 } else { next = min(next, chance) }
+  }
+
+  (met, next)
+}
+
+// Does for any item what `next_answer` does for a condition.
+fn next_chance(item: Item, fact: Size, answer: Int) -> Int {
+  require answer <= scale_end
+  claim result >= answer
+  claim every applicant: List<Int> {
+    if fact < applicant.size and answer <= applicant[fact] < result { not meets(item, applicant) }
+  }
+
+  match item {
+    :check(_) | :at_least(_, _) => next_answer(item, fact, answer)
+    :all(parts) => {
+      var next = answer
+      for part in parts { next = max(next, next_chance(part, fact, answer)) }
+      next
+    }
+    :any(parts) => {
+      var next = scale_end + 1
+      for part in parts { next = min(next, next_chance(part, fact, answer)) }
+      next
+    }
+  }
+}
+
+// A counted group has none, since `next_chance` doesn't look into one.
+fn first_fact(item: Item) -> Size? {
+  match item {
+    :check(condition) => condition.fact
+    :all(parts) | :any(parts) => first_fact(try parts.first())
+    :at_least(_, _) => none
+  }
+}
+
+// Sorting such a list copies no item.
+fn borrowed(parts: [Item]) -> List<read Item> {
+  claim every applicant: List<Int> {
+    result.count(part => meets(part, applicant)) == parts.count(part => meets(part, applicant))
+  }
+
+  var list = List<read Item>()
+  for part in parts { list.push(part) }
+  list
+}
+
+fn with_goal(take blamed: Set<Int>, at: Int) -> Set<Int> {
+  blamed.add(at)
+  blamed
+}
