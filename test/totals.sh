@@ -28,6 +28,20 @@ bands() {
   done | joined ,
 }
 
+courses() { seq -f c%g "$1" | joined ,; }
+
+# Joins $1 and $3 by $2.
+pair() { printf '%s\n' "$(echo $1)" "$(echo $3)" | joined "$2"; }
+
+tiers() {
+  upper=$(pair "at least 15 of ($(courses "$1"))" and 'income <= 60,000')
+  lower=$(pair "at most 14 of ($(courses "$1"))" and 'income <= 30,000')
+  pair "($upper)" or "($lower)"
+}
+
+# Joins `at least $2` and `at most $4` of $1 courses by $3.
+counts() { pair "at least $2 of ($(courses "$1"))" "$3" "at most $4 of ($(courses "$1"))"; }
+
 fail() { echo "$name, $order: $1"; exit 1; }
 
 # Expects the rule in $3 to get $2 warnings, and a later award to get its own. $1 names the case.
@@ -36,6 +50,8 @@ run() {
   {
     seq 12 | sed 's/.*/fact g& "Grade &": one of "A", "B", "C", "D", "F"/'
     seq 5 | sed 's/.*/fact s& "Score &": whole number from 0 to 100/'
+    seq 40 | sed 's/.*/fact c&: yes "Passed &", no "Failed &"/'
+    echo 'fact income "Income": number from 0'
     echo "award \"A\" { $3 }"
     echo 'award "Later" { g1 = "A" and g1 = "B" }'
   } > rules
@@ -65,4 +81,17 @@ for order in forward backward scattered; do
 
   run '45 points from 5 scores' 15 "at least 45 of ($(bands 5))"
   expect_impossible '>= 70'
+
+  run 'two tiers of 30 courses' 0 "$(tiers 30)"
+  run 'two tiers of 40 courses' 0 "$(tiers 40)"
+
+  for slip in '40 8 and 5' '30 15 and 14' '40 20 and 19'; do
+    run "counts $slip" 1 "$(counts $slip)"
+    expect_count 1 'nobody can qualify for "A"'
+  done
+
+  for slip in '30 15 or 14' '40 20 or 19'; do
+    run "counts $slip" 1 "$(counts $slip)"
+    expect_count 1 'a requirement of "A" rules nobody out'
+  done
 done
