@@ -59,3 +59,73 @@ test "a part of a rubric is impossible just if it loses more points than can be 
 
   expect warnings_for(facts, rule) == if spare < 0 { [(1, impossible_award)] } else { expected }
 }
+
+const open_to_all = `a requirement of "A" rules nobody out`
+
+fn shuffled(edit rng: random.Rng, take parts: List<Text>, separator: Str) -> Text {
+  rng.shuffle(edit parts)
+  "({parts.join(separator)})"
+}
+
+// Two counts over one list of up to 40 facts, which each has in an order of its own.
+data Counts { facts: List<Text>, least: Int, most: Int, at_least: Text, at_most: Text }
+
+fn draw_counts(edit rng: random.Rng) -> Counts {
+  var facts: List<Text> = [`fact income "Income": number from 0 fact pell: yes "Pell", no "None"`]
+  var parts = List<Text>()
+  for n in 0..40 - rng.below(2) * rng.below(39) {
+    if rng.below(2) == 0 {
+      facts.push("fact f{n}: yes \"Yes {n}\", no \"No {n}\"")
+      parts.push(if rng.below(4) == 0 { "not f{n}" } else { "f{n}" })
+    } else {
+      (declaration, levels) = draw_levels(edit rng, "f{n}")
+      facts.push(declaration)
+      parts.push(levels[rng.below(3)])
+    }
+  }
+
+  // Half the time the counts are close, since that's where the warnings change.
+  least = 1 + rng.below(parts.size)
+  near = (least - rng.below(3)).clamp(0, parts.size - 1)
+  most = if rng.below(2) == 0 { near } else { rng.below(parts.size) }
+  at_least = "at least {least} of {shuffled(edit rng, parts, ", ")}"
+  at_most = "at most {most} of {shuffled(edit rng, parts, ", ")}"
+  Counts { facts, least, most, at_least, at_most }
+}
+
+test "two counts over one list clash just if they cross, wherever they are" (seed: u64) {
+  var rng = random.new(seed)
+  Counts { facts, least, most, at_least, at_most } = draw_counts(edit rng)
+  both = shuffled(edit rng, [at_least, at_most], " and ")
+  expect warnings_for(facts, both) == if least > most { [(1, impossible_award)] } else { [] }
+  expect warnings_for(facts, shuffled(edit rng, [both, "pell"], " or "))
+    == if least > most { [(2, impossible_part)] } else { [] }
+}
+
+fn tiers(edit rng: random.Rng, counts: Counts, upper: Text, lower: Text) -> Text {
+  first = shuffled(edit rng, [counts.at_least, upper], " and ")
+  second = shuffled(edit rng, [counts.at_most, lower], " and ")
+  shuffled(edit rng, [first, second], " or ")
+}
+
+test "two counts over one list let everyone in just if they leave no gap" (seed: u64) {
+  var rng = random.new(seed)
+  counts = draw_counts(edit rng)
+  expected: List<(Int, Text)> = if counts.least <= counts.most + 1 {
+    [(2, open_to_all)]
+  } else {
+    []
+  }
+
+  either = shuffled(edit rng, [counts.at_least, counts.at_most], " or ")
+  expect warnings_for(counts.facts, either) == expected
+  expect warnings_for(counts.facts, tiers(edit rng, counts, "income >= 0", "income >= 0"))
+    == expected
+}
+
+test "two tiers that someone can fail get no warning, whatever their counts" (seed: u64) {
+  var rng = random.new(seed)
+  counts = draw_counts(edit rng)
+  rule = tiers(edit rng, counts, "income <= 60,000", "income <= 30,000")
+  expect warnings_for(counts.facts, rule).is_empty()
+}
