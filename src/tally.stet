@@ -1,5 +1,6 @@
 // Adds up, fact by fact, the most parts of a counted group that anyone could meet. If that's too
-// few, the search needn't try the combinations of them.
+// few, the search needn't try the combinations of them. Two groups are also added together, which
+// shows that nobody has 15 of 30 facts and lacks 16 of them, since each fact is worth just one.
 //
 // A part that's about several facts goes with its first, and its conditions on the others count as
 // met. So a total may be too high, which only costs time, but it's never too low.
@@ -27,6 +28,15 @@ spec fn Tally.caps(self, blamed: Set<Int>, parts: [read Item], most: Int) -> Boo
   }
 }
 
+// No possible applicant who meets the blamed goals meets the item.
+spec fn Tally.excludes(self, blamed: Set<Int>, item: Item) -> Bool {
+  (every at in blamed { 0 <= at < @goals.size }) and every applicant: List<Int> {
+    if is_possible(@facts, applicant) and not misses_one(@goals, blamed, applicant) {
+      not meets(item, applicant)
+    }
+  }
+}
+
 // Says whether to add up the counted group at `group`, after one of its parts was blocked for these
 // reasons. A short group has few combinations and a very long one is slow to add up, so for those
 // it has to have taken more than a clash with one other goal. The answer only affects speed.
@@ -41,6 +51,13 @@ fn shortfall(facts: [Fact], goals: [Item], group: Size) -> Set<Int>? {
   claim if result is some(blamed) { cannot_all_be_met(facts, goals, blamed) }
 
   tally = Tally(facts, goals)
+
+  // The other goals come first. If two counts clash, the parts chosen so far needn't be blamed.
+  for at, goal in goals {
+    if goal is :check(_) { continue }
+    if tally.against(group, goal) is some(blamed) { return with_goal(blamed, at) }
+  }
+
   :at_least(count, parts) = goals[group] else panic("the search is working on a counted group")
   with_goal(try tally.too_few(count, borrowed(parts)), group)
 }
@@ -63,6 +80,40 @@ fn Tally.new(facts: [Fact], goals: [Item]) -> Tally {
   }
 
   Tally { facts, goals, demands: demands.group_by(demand => first_fact(demand.item)) }
+}
+
+// Returns goals that keep anyone from meeting the item, if adding up shows that there are any. It
+// looks ahead to counted groups that aren't goals yet, and adds each to the one at `group`.
+fn Tally.against(self, group: Size, item: Item) -> Set<Int>? {
+  proved require group < @goals.size
+  claim if result is some(blamed) { @excludes(blamed, item) }
+
+  match item {
+    :check(_) => @too_few(1, [item])
+    :all(parts) => {
+      for part in parts {
+        if @against(group, part) is some(blamed) { return blamed }
+      }
+
+      none
+    }
+    :any(parts) => {
+      var blamed = Set<Int>()
+      for part in parts { blamed.add_all(try @against(group, part)) }
+      blamed
+    }
+    :at_least(count, parts) => {
+      :at_least(more, others) = @goals[group] else panic("the search is working on a counted group")
+
+      // This is that same group, perhaps from before it was shortened.
+      if parts.has(others[0]) { return none }
+
+      // Whoever meets both groups meets as many of their parts as the two counts add up to.
+      both = borrowed(parts) + borrowed(others)
+      if @too_few(count + more, both) is some(blamed) { return with_goal(blamed, group) }
+      @too_few(count, borrowed(parts))
+    }
+  }
 }
 
 // Returns goals that keep anyone from meeting `count` of the parts, if adding up shows that.
@@ -189,7 +240,7 @@ fn first_fact(item: Item) -> Size? {
   }
 }
 
-// Sorting such a list copies no item.
+// Sorting and joining these lists copies no item.
 fn borrowed(parts: [Item]) -> List<read Item> {
   claim every applicant: List<Int> {
     result.count(part => meets(part, applicant)) == parts.count(part => meets(part, applicant))
