@@ -223,6 +223,34 @@ test "a group is judged alone, and a single condition isn't judged" with scenari
   with_file(text, () => { expect run_command("in") == CommandResult { stdout } })
 }
 
+test "a limit that's off its fact's scale rules nobody out" with scenarios {
+  number = each("35", "3,500")
+  text = """
+    fact gpa "Your GPA": number from 0 to 4.0
+    fact pell: yes "You have a Pell Grant", no "You have no Pell Grant"
+    award "A" \{ pell and gpa <= {number} }
+
+    """
+  stdout = """
+    A
+    =
+    You are eligible if all of these are true:
+      [ ] You have a Pell Grant
+      [ ] Your GPA is at most {number}
+
+    """
+  stderr = """
+
+    in:3:22: warning: a requirement of "A" rules nobody out
+      Nobody can fail the condition at line 3, column 22.
+      No applicant can meet this:
+        - Your GPA is more than {number} (line 3, column 22)
+      Line 1 says that `gpa` is a number from 0 to 4.0.
+
+    """
+  with_file(text, () => { expect run_command("in") == CommandResult { stdout, stderr } })
+}
+
 test "a group with a gap between its alternatives gets no warning" with scenarios {
   text = """
     fact gpa "Your GPA": number from 0 to 4.0
