@@ -9,8 +9,20 @@ import ./search
 // so their conditions are the opposites of the group's.
 pub data Loophole { group: Item, clashes: List<Item> }
 
+// A group of alternatives should rule someone out, and so should a condition whose number isn't
+// among its fact's possible answers.
+spec fn should_rule_someone_out(facts: [Fact], item: Item) -> Bool {
+  match item {
+    :check(condition) => condition.test is :compare(_, number)
+      and facts.get(condition.fact) is some(fact)
+      and not (fact.low <= number.point <= fact.high)
+    :all(_) => false
+    :any(_) | :at_least(_, _) => true
+  }
+}
+
 spec fn rules_nobody_out(facts: [Fact], group: Item) -> Bool {
-  group is :any(_) | :at_least(_, _) and every applicant: List<Int> {
+  should_rule_someone_out(facts, group) and every applicant: List<Int> {
     if is_possible(facts, applicant) { meets(group, applicant) }
   }
 }

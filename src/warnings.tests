@@ -165,9 +165,17 @@ fn conditions_of(formula: Formula) -> List<Formula> {
   }
 }
 
-// Finds the outermost "at least" groups that nobody fails, by trying everyone.
-fn groups_nobody_fails(world: World, part: Part) -> List<Part> {
-  if part.formula is :any(_) | :at_least(_, _)
+fn is_off_the_scale(world: World, formula: Formula) -> Bool {
+  :compares(fact, _, _, value) = formula else return false
+  :number(range) = world.facts[fact] else panic("f{fact} isn't a number")
+  (range.from is some(from) and value < model.value_of(from))
+    or (range.to is some(to) and value > model.value_of(to))
+}
+
+// Finds the outermost "at least" groups and conditions off the scale that nobody fails, by trying
+// everyone.
+fn parts_nobody_fails(world: World, part: Part) -> List<Part> {
+  if (part.formula is :any(_) | :at_least(_, _) or is_off_the_scale(world, part.formula))
       and world.everyone.all(person => part.formula.admits(person)) {
     return [part]
   }
@@ -175,7 +183,7 @@ fn groups_nobody_fails(world: World, part: Part) -> List<Part> {
   var found = List<Part>(), start = part.start
   if part.formula is :all(inner) | :any(inner) | :at_least(_, inner) {
     for formula in inner {
-      found.append(groups_nobody_fails(world, Part { formula, start }))
+      found.append(parts_nobody_fails(world, Part { formula, start }))
       start += conditions_of(formula).size
     }
   }
@@ -186,10 +194,10 @@ fn groups_nobody_fails(world: World, part: Part) -> List<Part> {
 fn expected_loopholes(world: World) -> List<Part> {
   printed = unjoined.checklists(world.file())
   formula = model.read_back(printed.lines()[2..])
-  groups_nobody_fails(world, Part { formula, start: model.first_line })
+  parts_nobody_fails(world, Part { formula, start: model.first_line })
 }
 
-test "just the outermost groups that nobody fails are reported, last and in order" (seed: u64) {
+test "just the outermost parts that nobody fails are reported, last and in order" (seed: u64) {
   for world in model.worlds(seed) {
     found = warnings_in(world.file())
     last = found[found.count(warning => not is_of_loophole(warning))..]
@@ -199,8 +207,9 @@ test "just the outermost groups that nobody fails are reported, last and in orde
       column = model.name_start(world.file().lines()[group.start - 1]) + 1
       count = conditions_of(group.formula).size
       expect last[at].place == Place { line: group.start, column }
+      extent = if count == 1 { "condition at" } else { "group of {count} conditions from" }
       expect last[at].message.lines()[1]
-        == "  Nobody can fail the group of {count} conditions from line {group.start}, column {column}."
+        == "  Nobody can fail the {extent} line {group.start}, column {column}."
     }
   }
 }
@@ -236,7 +245,16 @@ test "a group's clash has the opposites of just the conditions that let everyone
 
 test "the worlds reach awards with several groups that nobody fails" {
   drawn = List.filled_by(10, seed => model.worlds(u64(seed))).flat_map(batch => copy batch)
-  expect drawn.any(world => expected_loopholes(world).size > 1)
+  expect drawn.any(world => {
+    expected_loopholes(world).count(part => part.formula is :any(_) | :at_least(_, _)) > 1
+  })
+}
+
+test "the worlds reach each way for everybody to meet a condition that's off the scale" {
+  drawn = List.filled_by(30, seed => model.worlds(u64(seed))).flat_map(batch => copy batch)
+  parts = drawn.flat_map(expected_loopholes)
+  symbol = each("<", "<=", "!=", ">=", ">")
+  expect parts.any(part => part.formula is :compares(_, written, _, _) and written == symbol)
 }
 
 test "the worlds reach counted groups in each kind of warning" {
