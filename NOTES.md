@@ -20,7 +20,7 @@ The ticket for ranges clashes with rule 1 in two places, and the rule was kept. 
 6. I'm told that a requirement rules nobody out only if no possible applicant could fail it, and I'm
    shown just the conditions that make it so.
 7. Every "at least one" group or counted group that nobody can fail is reported, or is inside one
-   that is.
+   that is. So is every condition that nobody can fail and whose number is outside its fact's range.
 8. A warning that a requirement rules nobody out never changes or replaces another warning.
 9. A counted group admits exactly the applicants who meet that many of its parts, in the file and on
    the checklist, however it's nested or negated.
@@ -66,7 +66,9 @@ The ticket for ranges clashes with rule 1 in two places, and the rule was kept. 
   against the declared facts, even in an impossible award or alternative. The groups are those of the
   checklist, so `a or (b or c)` is one group. One inside a group that gets this warning doesn't get it
   too.
-- Those warnings follow their award's other warnings, in the file's order.
-- A single condition that everybody meets gets no warning of its own, even an `in` with every choice.
+- Those warnings, and the ones for a number that's outside its fact's range, follow their award's other
+  warnings, together in the file's order.
+- A number is outside a range if it's beyond either end, so with whole ages from 0 to 120, `age < 121`
+  gets the warning and `age <= 120` doesn't. An `in` with every choice never gets it.
 - Warnings are for staff alone. The checklist keeps every condition, even one that nobody can meet.
 - The search never gives up.

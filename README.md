@@ -1,7 +1,7 @@
 # eligibility
 
 Reads a file of scholarship rules, prints each award as a checklist that students can read, and warns
-of conditions that nobody could meet and of "at least" groups that nobody could fail.
+of conditions that nobody could meet, and of "at least" groups and mistyped limits that nobody could fail.
 
     stet build                          # builds tmp/main
     tmp/main examples/nursing.rules     # with no file, it reads standard input
@@ -176,8 +176,19 @@ The third kind is about an "at least one of these" group that every possible app
 
 It shows why failing the group is impossible, so each condition is the opposite of its line in the
 checklist. A group is judged alone, against the declared facts, so
-`age >= 18 and (age >= 16 or veteran)` gets no warning. Nor does a single condition that everybody
-meets.
+`age >= 18 and (age >= 16 or veteran)` gets no warning.
+
+A single condition that everybody meets gets this warning if its number is outside its fact's declared
+range, as when `gpa <= 35` is typed for 3.5:
+
+    a.rules:3:22: warning: a requirement of "A" rules nobody out
+      Nobody can fail the condition at line 3, column 22.
+      No applicant can meet this:
+        - Your GPA is more than 35 (line 3, column 22)
+      Line 1 says that `gpa` is a number from 0 to 4.0.
+
+It gets it even in a range or an impossible award, but not inside a group that gets this warning.
+`gpa <= 4.0` gets none.
 
 All three kinds cover counted groups. One that nobody can fail rules nobody out. Each part is an
 alternative, which is impossible if nobody can meet it along with enough of the other parts and
@@ -244,11 +255,12 @@ a warning lists under "No applicant can meet".
 
 **Requirements that rule nobody out** (src/loopholes.stet)
 
-- An "at least one" group or a counted group is found to rule nobody out only if no possible applicant
-  could fail it. Every such group on the checklist is found, or is inside one that is.
-- Each group that's found comes with at least one clash, and no possible applicant could meet any clash.
-- A clash has only the group's own conditions, turned around. Those conditions would let everyone in
-  even if none of the group's others could be ticked, and none of them can be left out.
+- Only "at least one" groups, counted groups and conditions whose number is outside their fact's range
+  are found to rule nobody out, and only if no possible applicant could fail them. Every such
+  requirement on the checklist is found, or is inside one that is.
+- Each that's found comes with at least one clash, and no possible applicant could meet any clash.
+- A clash has only the requirement's own conditions, turned around. Those conditions would let everyone
+  in even if none of its others could be ticked, and none of them can be left out.
 
 **Numbers and choices** (src/scale.stet and src/well_formed.stet)
 
@@ -283,8 +295,8 @@ Only tested:
 - That the command prints what was worked out, and its exit codes.
 - That a clash is grouped as the checklist is, with each condition once and each count lowered by just
   the parts that are left out, and that no alternative is reported twice.
-- That a group inside one that rules nobody out isn't reported too, and that these warnings come in
-  the file's order, after the award's others, which they leave as they are.
+- That nothing inside a group that rules nobody out is reported as doing so too, and that these warnings
+  come in the file's order, after the award's others, which they leave as they are.
 - That separate clashes are all listed, where each is enough by itself.
 - That it doesn't crash. Indexes and arithmetic that the compiler can't prove safe are checked at run
   time, and a failed check stops the command.

@@ -1,13 +1,14 @@
-// Finds the "at least one" groups and counted groups that rule nobody out.
+// Finds the requirements that rule nobody out, among the "at least one" groups, the counted groups
+// and the conditions whose number is off their fact's scale.
 import ./blame { all_explain }
 import ./checklist { Item, is_opposite_of, meets }
 import ./clashes
 import ./rules { Fact, Rule, admits, is_possible }
 import ./search
 
-// A group of alternatives that nobody can fail. The clashes are in what it would take to fail it,
-// so their conditions are the opposites of the group's.
-pub data Loophole { group: Item, clashes: List<Item> }
+// A requirement that nobody can fail. The clashes are in what it would take to fail it, so their
+// conditions are the opposites of its own.
+pub data Loophole { requirement: Item, clashes: List<Item> }
 
 // A group of alternatives should rule someone out, and so should a condition whose number isn't
 // among its fact's possible answers.
@@ -21,9 +22,9 @@ spec fn should_rule_someone_out(facts: [Fact], item: Item) -> Bool {
   }
 }
 
-spec fn rules_nobody_out(facts: [Fact], group: Item) -> Bool {
-  should_rule_someone_out(facts, group) and every applicant: List<Int> {
-    if is_possible(facts, applicant) { meets(group, applicant) }
+spec fn rules_nobody_out(facts: [Fact], item: Item) -> Bool {
+  should_rule_someone_out(facts, item) and every applicant: List<Int> {
+    if is_possible(facts, applicant) { meets(item, applicant) }
   }
 }
 
@@ -36,28 +37,29 @@ spec fn is_within(item: Item, outer: Item) -> Bool {
 }
 
 spec fn is_rightly_reported(facts: [Fact], loophole: Loophole) -> Bool {
-  rules_nobody_out(facts, loophole.group) and any failing: Item {
-    is_opposite_of(failing, loophole.group) and all_explain(facts, loophole.clashes, [failing])
+  rules_nobody_out(facts, loophole.requirement) and any failing: Item {
+    is_opposite_of(failing, loophole.requirement)
+      and all_explain(facts, loophole.clashes, [failing])
   }
 }
 
 spec fn none_missed(facts: [Fact], loopholes: [Loophole], whole: Item) -> Bool {
-  every group: Item {
-    if is_within(group, whole) and rules_nobody_out(facts, group) {
-      any loophole in loopholes { is_within(group, loophole.group) }
+  every item: Item {
+    if is_within(item, whole) and rules_nobody_out(facts, item) {
+      any loophole in loopholes { is_within(item, loophole.requirement) }
     }
   }
 }
 
 // Lists the loopholes in a rule's checklist in order, apart from those that are inside another.
 pub fn of(facts: [Fact], rule: Rule) -> List<Loophole> {
-  // A loophole is a group of alternatives on the checklist that no possible applicant fails. Each
-  // of its clashes has just enough of the group's own conditions, turned around, to show that.
+  // A loophole is a requirement on the checklist that no possible applicant fails. Each of its
+  // clashes has just enough of its own conditions, turned around, to show that.
   claim every loophole in result {
-    is_within(loophole.group, checklist.of(rule)) and is_rightly_reported(facts, loophole)
+    is_within(loophole.requirement, checklist.of(rule)) and is_rightly_reported(facts, loophole)
   }
 
-  // Every such group is reported, or is inside one that is.
+  // Every such requirement is reported, or is inside one that is.
   claim none_missed(facts, result, checklist.of(rule))
 
   // If a rule with alternatives at the top lets everyone in, that never goes unreported.
@@ -75,16 +77,16 @@ fn loopholes_in(facts: [Fact], item: Item, edit candidate: List<Int>) -> List<Lo
   proved require is_possible(facts, candidate)
   claim is_possible(facts, candidate)
   claim every loophole in result {
-    is_within(loophole.group, item) and is_rightly_reported(facts, loophole)
+    is_within(loophole.requirement, item) and is_rightly_reported(facts, loophole)
   }
 
   claim none_missed(facts, result, item)
 
-  if item is :any(_) | :at_least(_, _) {
+  if item is :any(_) | :at_least(_, _) or is_off_the_scale(facts, item) {
     failing = item.opposite()
     move_toward(facts, failing, edit candidate)
     found = clashes.find(facts, failing, edit candidate)
-    if not found.is_empty() { return [Loophole { group: item, clashes: found }] }
+    if not found.is_empty() { return [Loophole { requirement: item, clashes: found }] }
   }
 
   var loopholes = List<Loophole>()
@@ -93,6 +95,13 @@ fn loopholes_in(facts: [Fact], item: Item, edit candidate: List<Int>) -> List<Lo
   }
 
   loopholes
+}
+
+// A limit at the very end of the scale, such as `gpa <= 4.0`, is taken to be meant.
+fn is_off_the_scale(facts: [Fact], item: Item) -> Bool {
+  :check(condition) = item else return false
+  fact = facts[condition.fact]
+  condition.test is :compare(_, number) and (number.point < fact.low or number.point > fact.high)
 }
 
 // Has the candidate meet each part in turn. If the parts have little to do with each other, that

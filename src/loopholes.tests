@@ -9,7 +9,7 @@ fn lines_of(item: Item) -> List<Int> {
 fn found_in(rule: [Text]) -> Text {
   file = parser.parse("{model.declared_facts} award \"A\" \{\n{rule.join("\n")} }")
   of(file.facts, file.awards[0].rule)
-    .map(loophole => "{lines_of(loophole.group)} by {loophole.clashes.map(lines_of)}")
+    .map(loophole => "{lines_of(loophole.requirement)} by {loophole.clashes.map(lines_of)}")
     .join("; ")
 }
 
@@ -32,7 +32,7 @@ test "conditions outside a group don't count" {
   expect found_in(["age > 9", "and (not veteran", "or veteran)"]) == "[2, 3] by [[2, 3]]"
 }
 
-test "only a group of alternatives is a loophole" {
+test "a condition isn't a loophole if its number is on the scale, and nor is an `and` group" {
   expect found_in([each("age <= 4", "age >= 1 and age <= 4", "not (age < 1 or age > 4)")]) == ""
 }
 
@@ -55,7 +55,9 @@ test "a counted group that nobody can fail is found, with just the parts that ma
 }
 
 test "a counted group that needs all its parts isn't a loophole" {
-  expect found_in([each("at least 2 of (age < 9, age > 0)", "at most 0 of (age > 9, age < 0)")])
+  expect found_in(["at least 2 of (age < 9,", "age > 0)"]) == "[1] by [[1]]; [2] by [[2]]"
+  expect found_in(["at most 0 of (age > 9,", "age < 0)"]) == "[1] by [[1]]; [2] by [[2]]"
+  expect found_in([each("at least 2 of (age <= 4, age >= 1)", "at most 0 of (age > 4, age < 1)")])
     == ""
 }
 
@@ -64,4 +66,22 @@ test "a group is found inside a counted one, unless that's a loophole too" {
   expect found_in([Text("at least 2 of (gpa > 3,"), "gpa < 2,"] + inner) == "[3, 4] by [[3, 4]]"
   expect found_in([Text("at least 2 of (gpa > 1,"), "gpa < 2,"] + inner)
     == "[1, 2, 3, 4] by [[1, 2, 3, 4]]"
+}
+
+test "a condition that's off the scale is a loophole if everybody meets it" {
+  expect found_in([each("age <= 5", "age < 5", "age != 9", "age > 0", "not gpa < -0.000001")])
+    == "[1] by [[1]]"
+  expect found_in([each("age >= 5", "age = 9", "not age <= 5", "gpa <= 999,999")]) == ""
+}
+
+test "such a condition is found in a range or an impossible award, in order among the groups" {
+  expect found_in(["age >= 2", "and age <= 9"]) == "[2] by [[2]]"
+  expect found_in(["age < 9", "and (veteran", "or not veteran)", "and gpa < 0", "and gpa > -1"])
+    == "[1] by [[1]]; [2, 3] by [[2, 3]]; [5] by [[5]]"
+}
+
+test "such a condition is found inside a group, unless that's a loophole too" {
+  expect found_in(["veteran", "or age < 9"]) == "[1, 2] by [[2]]"
+  expect found_in(["veteran", "or (gpa > 3", "and age < 9)"]) == "[3] by [[3]]"
+  expect found_in(["at least 2 of (veteran,", "gpa > 3,", "age < 9)"]) == "[3] by [[3]]"
 }

@@ -1,7 +1,7 @@
 // eligibility [FILE]
 //
 // Prints a checklist for each award in a rule file, and warns of conditions that nobody could meet
-// and of groups that nobody could fail.
+// and of requirements that nobody could fail.
 import cli
 import io
 import printf

@@ -201,7 +201,7 @@ test "one condition can keep a nested group from ruling anyone out" with scenari
   with_file(text, () => { expect run_command("in") == CommandResult { stdout, stderr } })
 }
 
-test "a group is judged alone, and a single condition isn't judged" with scenarios {
+test "a group is judged alone, and a limit that's on the scale isn't judged" with scenarios {
   text = """
     fact age "Your age": whole number from 0 to 120
     fact gpa "Your GPA": number from 0 to 4.0

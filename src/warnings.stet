@@ -41,11 +41,16 @@ fn about_dead_end(facts: [Fact], title: Str, dead: DeadEnd) -> Warning {
 }
 
 fn about_loophole(facts: [Fact], title: Str, loophole: Loophole) -> Warning {
-  conditions = loophole.group.conditions()
+  conditions = loophole.requirement.conditions()
   place = conditions[0].place
   heading = "a requirement of \"{title}\" rules nobody out"
-  group = "the group of {conditions.size} conditions from {cited(place)}"
-  message = "{heading}\n  Nobody can fail {group}."
+  extent = if conditions.size == 1 {
+    "the condition at"
+  } else {
+    "the group of {conditions.size} conditions from"
+  }
+
+  message = "{heading}\n  Nobody can fail {extent} {cited(place)}."
   Warning { place, message: message + explained(facts, loophole.clashes) }
 }
 
