@@ -297,6 +297,43 @@ test "a point is refused for a whole-number fact, in a condition or a range" wit
   })
 }
 
+test "choices that differ only by a pasted apostrophe or dash are refused" with scenarios {
+  (choices, place) = each((`"St. Mary's", "St. Mary’s"`, "1:49"), (`"K-12", "K–12"`, "1:43"))
+  text =
+    "fact school \"Your school\": one of {choices}, other\naward \"A\" \{ school = \"K-12\" }\n"
+  with_file(text, () => {
+    result = run_command("in")
+    expect result.exit_code == 1 and result.stdout == ""
+    expect result.stderr.starts_with("in:{place}: error:")
+    expect result.stderr.contains("is already used on line 1")
+  })
+}
+
+test "a condition may use either form, and the choice is printed as declared" with scenarios {
+  text = """
+    fact school "Your school": one of "St. Mary's K–12", other
+    award "A" \{ school = "St. Mary’s K-12" and school != "St. Mary's K–12" }
+
+    """
+  stdout = """
+    A
+    =
+    You are eligible if all of these are true:
+      [ ] Your school is "St. Mary's K–12"
+      [ ] Your school is not "St. Mary's K–12"
+
+    """
+  stderr = """
+
+    in:2:1: warning: nobody can qualify for "A"
+      No applicant can meet all of these:
+        - Your school is "St. Mary's K–12" (line 2, column 13)
+        - Your school is not "St. Mary's K–12" (line 2, column 44)
+
+    """
+  with_file(text, () => { expect run_command("in") == CommandResult { stdout, stderr } })
+}
+
 test "a mistake in a very long line still has its place" with scenarios {
   with_file(" ".repeat(200) + "$", () => {
     expect run_command("in")
