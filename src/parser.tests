@@ -194,15 +194,22 @@ const invisible: List<Char> = List
   .filled_by(0xe01f0, code => Char.of(u32(code)) else ' ')
   .filter(char => unicode.is_default_ignorable(char) and not char.is_unsafe_to_print())
 
-// Returns a text that looks the same. Its accents may be separate characters, its spaces are runs
-// of any kind, and characters that don't show are anywhere in it.
+const apostrophes: List<Char> = "'‘’".char_list()
+const dashes: List<Char> = "-\u{2010}\u{2011}\u{2012}\u{2013}\u{2014}\u{2015}".char_list()
+
+// Returns a text that looks the same. Its accents may be separate characters, its spaces,
+// apostrophes and dashes are of any kind, and characters that don't show are anywhere in it.
 fn disguised(edit rng: random.Rng, text: Str) -> Text {
   spaces = [" ", "  ", "\t", " \u{a0} "]
   spaced = " {text} ".replace(" ", spaces[rng.below(spaces.size)])
   var out = ""
   for char in (if rng.below(2) == 0 { unicode.nfd(spaced) } else { spaced }).chars {
     while rng.below(3) == 0 { out.push_char(invisible[rng.below(invisible.size)]) }
-    out.push_char(char)
+    out.push_char(match char {
+      '\'' => apostrophes[rng.below(apostrophes.size)]
+      '-' => dashes[rng.below(dashes.size)]
+      else => char
+    })
   }
 
   out
@@ -218,7 +225,10 @@ fn files_with(first: Str, second: Str) -> List<Text> {
   ].map(more => file_with("veteran") + more)
 }
 
-const looks: List<Text> = ["Café art", "Cafe art", "Café arts", "美術"]
+const looks: List<Text> = [
+  "Café art", "Cafe art", "Café arts", "美術", "Café-art", "Café--art", "Café'art",
+  "'Café' art's K-12",
+]
 
 test "texts are told apart by how they look, and not by how they were typed" (seed: u64) {
   var rng = random.new(seed)
@@ -245,4 +255,15 @@ test "a condition names the choice that it looks like" (seed: u64) {
     expect outline(parse("fact f \"F\": one of {choices} {award}").awards[0].rule)
       == "one_of([{at}])"
   }
+}
+
+test "other look-alikes still differ" {
+  (first, second) = each(
+    ("K-12", "K\u{2212}12"),
+    ("K-12", "K\u{2016}12"),
+    ("Mary's", "Mary\u{2bc}s"),
+    ("Mary's", "Mary\u{201a}s"),
+    ("Art", "\u{410}rt"),
+  )
+  for file in files_with(first, second) { expect mistake_in_file(file) == "no mistake" }
 }
