@@ -38,8 +38,8 @@ The ticket for ranges clashes with rule 1 in two places, and the rule was kept. 
 - Two facts' wordings, two choices of one fact, or two awards' titles have to differ by more than case
   and spacing. A condition has to spell a choice as it was declared, in the same case.
 - Texts are compared by how they look: invisible characters, such as a zero-width space, don't count,
-  and nor does the way that an accent was typed. They're printed with those characters kept. Letters
-  that look alike in two alphabets count as different.
+  and nor does the way that an accent was typed, or the kind of apostrophe or dash. They're printed with
+  those characters kept.
 - A number with a point is refused for a whole-number fact, in its conditions and in its range, even
   `18.0`. The error is about the point, whatever else is wrong with the number, as in `1.000.000`.
   But `.5` is a mistake in the characters, for any fact.

@@ -53,6 +53,11 @@ checklists to a file for students.
 A file is UTF-8 text with facts and one or more awards. `#` starts a comment, and line breaks count
 as spaces. Text goes in straight double quotes, on one line, and can't contain one.
 
+Wherever texts are compared, `'`, `‘` and `’` count as one character, and so do the hyphen and the dashes
+from U+2010 to U+2015. So "K-12" and "K–12" can't be two choices of one fact, two wordings or two titles.
+A condition may use either form, and the choice is printed as it was declared. Other look-alikes still
+differ, such as a minus sign (U+2212) and a hyphen, or a Cyrillic А and a Latin A.
+
 ### Facts
 
 Declare a fact above the awards that use it. Its name is a letter followed by letters, digits or `_`,

@@ -128,8 +128,17 @@ fn quoted_token(chars: [Char], place: Place) -> (Token, Int) {
 // Returns what a reader sees of a quoted text, for comparing it with another. It isn't for
 // printing, since some languages and emoji need the invisible characters that it leaves out.
 pub fn appearance(text: Str) -> Text {
-  visible = text_of(text.char_list().filter(char => not unicode.is_default_ignorable(char)))
-  unicode.nfc(unicode.words(visible).join(" "))
+  visible = text.char_list().filter(char => not unicode.is_default_ignorable(char))
+  unicode.nfc(unicode.words(text_of(visible.map(as_typed))).join(" "))
+}
+
+// Undoes what a word processor does to an apostrophe or a hyphen.
+fn as_typed(char: Char) -> Char {
+  match char {
+    '‘' | '’' => '\''
+    '\u{2010}'..='\u{2015}' => '-'
+    else => char
+  }
 }
 
 fn is_word_char(char: Char) -> Bool { unicode.is_letter(char) or char is '0'..='9' | '_' }
