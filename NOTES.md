@@ -1,14 +1,5 @@
 # Notes
 
-## Open questions
-The ticket for ranges clashes with rule 1 in two places, and the rule was kept. Is that what you want?
-- It joins limits "under one heading", but they're only joined under "all of these". Under "at least
-  one" or "at least 2", each limit earns a tick by itself, so one box would change who qualifies:
-  `age < 18 or age >= 65` would become "at least 65 but less than 18".
-- It says "between" whenever both ends are included, but `gpa >= 3.8 and gpa <= 3.5` is printed as "at
-  least 3.8 but at most 3.5". Nobody meets that, yet a student with 3.6 would tick "between 3.8 and
-  3.5, inclusive".
-
 ## Rules that must always hold
 1. If I tick my way through the checklist, I get the same answer as the file gives, even where a
    whole group of conditions is negated.

@@ -735,3 +735,29 @@ test "a warning lists a range's limit by itself" with scenarios {
     expect run_command("in") == CommandResult { stdout, stderr }
   })
 }
+
+test "alternatives aren't joined, and a backward range never says `between`" with scenarios {
+  awards = """
+    award "A" \{ age < 18 or age >= 65 }
+    award "B" \{ gpa >= 3.8 and gpa <= 3.5 }
+
+    """
+  stdout = """
+    A
+    =
+    You are eligible if at least one of these is true:
+      [ ] Your age is less than 18
+      [ ] Your age is at least 65
+
+    B
+    =
+    You are eligible if this is true:
+      [ ] Your GPA is at least 3.8 but at most 3.5
+
+    """
+  with_file(band_facts + awards, () => {
+    result = run_command("in")
+    expect result.exit_code == 0 and result.stdout == stdout
+    expect result.stderr.contains("in:6:1: warning: nobody can qualify for \"B\"")
+  })
+}
