@@ -67,20 +67,32 @@ fn shuffled(edit rng: random.Rng, take parts: List<Text>, separator: Str) -> Tex
   "({parts.join(separator)})"
 }
 
-// Two counts over one list of up to 40 facts, which each has in an order of its own.
+// Declares a fact, and returns a condition on it that some meet and some don't.
+fn draw_condition(edit rng: random.Rng, name: Str, edit facts: List<Text>) -> Text {
+  if rng.below(2) == 0 {
+    facts.push("fact {name}: yes \"Yes {name}\", no \"No {name}\"")
+    return if rng.below(4) == 0 { "not {name}" } else { name }
+  }
+
+  (declaration, levels) = draw_levels(edit rng, name)
+  facts.push(declaration)
+  levels[rng.below(3)]
+}
+
+// Two counts over one list of up to 40 parts that share no fact. Each has them in its own order.
 data Counts { facts: List<Text>, least: Int, most: Int, at_least: Text, at_most: Text }
 
 fn draw_counts(edit rng: random.Rng) -> Counts {
   var facts: List<Text> = [`fact income "Income": number from 0 fact pell: yes "Pell", no "None"`]
   var parts = List<Text>()
+  has_groups = rng.below(2) == 0
   for n in 0..40 - rng.below(2) * rng.below(39) {
-    if rng.below(2) == 0 {
-      facts.push("fact f{n}: yes \"Yes {n}\", no \"No {n}\"")
-      parts.push(if rng.below(4) == 0 { "not f{n}" } else { "f{n}" })
+    own = draw_condition(edit rng, "f{n}", edit facts)
+    if has_groups and rng.below(2) == 0 {
+      other = draw_condition(edit rng, "g{n}", edit facts)
+      parts.push(shuffled(edit rng, [own, other], if rng.below(2) == 0 { " and " } else { " or " }))
     } else {
-      (declaration, levels) = draw_levels(edit rng, "f{n}")
-      facts.push(declaration)
-      parts.push(levels[rng.below(3)])
+      parts.push(own)
     }
   }
 

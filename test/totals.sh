@@ -28,7 +28,8 @@ bands() {
   done | joined ,
 }
 
-courses() { seq -f c%g "$1" | joined ,; }
+# Lists $1 courses, each as $course with its number in place of each &.
+courses() { seq "$1" | sed "s/.*/$course/" | joined ,; }
 
 # Joins $1 and $3 by $2.
 pair() { printf '%s\n' "$(echo $1)" "$(echo $3)" | joined "$2"; }
@@ -51,6 +52,7 @@ run() {
     seq 12 | sed 's/.*/fact g& "Grade &": one of "A", "B", "C", "D", "F"/'
     seq 5 | sed 's/.*/fact s& "Score &": whole number from 0 to 100/'
     seq 40 | sed 's/.*/fact c&: yes "Passed &", no "Failed &"/'
+    seq 40 | sed 's/.*/fact w&: yes "Waived &", no "Not waived &"/'
     echo 'fact income "Income": number from 0'
     echo "award \"A\" { $3 }"
     echo 'award "Later" { g1 = "A" and g1 = "B" }'
@@ -82,16 +84,18 @@ for order in forward backward scattered; do
   run '45 points from 5 scores' 15 "at least 45 of ($(bands 5))"
   expect_impossible '>= 70'
 
-  run 'two tiers of 30 courses' 0 "$(tiers 30)"
-  run 'two tiers of 40 courses' 0 "$(tiers 40)"
+  for course in 'c&' '(c& or w&)'; do
+    run "two tiers of 30 $course" 0 "$(tiers 30)"
+    run "two tiers of 40 $course" 0 "$(tiers 40)"
 
-  for slip in '40 8 and 5' '30 15 and 14' '40 20 and 19'; do
-    run "counts $slip" 1 "$(counts $slip)"
-    expect_count 1 'nobody can qualify for "A"'
-  done
+    for slip in '40 8 and 5' '30 15 and 14' '40 20 and 19'; do
+      run "counts $slip of $course" 1 "$(counts $slip)"
+      expect_count 1 'nobody can qualify for "A"'
+    done
 
-  for slip in '30 15 or 14' '40 20 or 19'; do
-    run "counts $slip" 1 "$(counts $slip)"
-    expect_count 1 'a requirement of "A" rules nobody out'
+    for slip in '30 15 or 14' '40 20 or 19'; do
+      run "counts $slip of $course" 1 "$(counts $slip)"
+      expect_count 1 'a requirement of "A" rules nobody out'
+    done
   done
 done
