@@ -109,8 +109,8 @@ fn Tally.against(self, group: Size, item: Item) -> Set<Int>? {
       if parts.has(others[0]) { return none }
 
       // Whoever meets both groups meets as many of their parts as the two counts add up to.
-      both = borrowed(parts) + borrowed(others)
-      if @too_few(count + more, both) is some(blamed) { return with_goal(blamed, group) }
+      (both, pairs) = without_opposites(parts, others)
+      if @too_few(count + more - pairs, both) is some(blamed) { return with_goal(blamed, group) }
       @too_few(count, borrowed(parts))
     }
   }
@@ -228,6 +228,53 @@ fn next_chance(item: Item, fact: Size, answer: Int) -> Int {
       for part in parts { next = min(next, next_chance(part, fact, answer)) }
       next
     }
+  }
+}
+
+// Joins two lists of parts, but leaves out each group that has its opposite in the other list,
+// along with that opposite. Each such pair is worth just one, which can't be seen from one fact at
+// a time. Returns the number of pairs too.
+fn without_opposites(parts: [Item], others: [Item]) -> (List<read Item>, Int) {
+  claim every applicant: List<Int> {
+    parts.count(part => meets(part, applicant)) + others.count(part => meets(part, applicant))
+      <= result.0.count(part => meets(part, applicant)) + result.1
+  }
+
+  var kept = List<read Item>(), rest = borrowed(others), pairs = 0
+  for at, part in parts {
+    invariant every applicant: List<Int> {
+      parts[..at].count(each => meets(each, applicant))
+          + others.count(each => meets(each, applicant))
+        <= kept.count(each => meets(each, applicant))
+          + rest.count(each => meets(each, applicant))
+          + pairs
+    }
+
+    if part is not :check(_)
+        and rest.find_where(other => are_exclusive(part, other)) is some(found) {
+      _ = rest.remove(found)
+      pairs += 1
+    } else {
+      kept.push(part)
+    }
+  }
+
+  (kept + rest, pairs)
+}
+
+// Recognizes an item and its opposite, in whatever order each has its parts.
+fn are_exclusive(one: Item, other: Item) -> Bool {
+  claim if result {
+    every applicant: List<Int> { not (meets(one, applicant) and meets(other, applicant)) }
+  }
+
+  match (one, other) {
+    (:check(a), :check(b)) => a.fact == b.fact and a.opposite().test == b.test
+    (:all(parts), :any(options)) =>
+      options.all(option => parts.any(part => are_exclusive(part, option)))
+    (:any(options), :all(parts)) =>
+      options.all(option => parts.any(part => are_exclusive(option, part)))
+    else => false
   }
 }
 
