@@ -85,15 +85,13 @@ data Counts { facts: List<Text>, least: Int, most: Int, at_least: Text, at_most:
 fn draw_counts(edit rng: random.Rng) -> Counts {
   var facts: List<Text> = [`fact income "Income": number from 0 fact pell: yes "Pell", no "None"`]
   var parts = List<Text>()
-  has_groups = rng.below(2) == 0
+
+  // A part is a condition, or an `and`, `or` or counted group of up to this many.
+  max_size = 1 + rng.below(3)
   for n in 0..40 - rng.below(2) * rng.below(39) {
-    own = draw_condition(edit rng, "f{n}", edit facts)
-    if has_groups and rng.below(2) == 0 {
-      other = draw_condition(edit rng, "g{n}", edit facts)
-      parts.push(shuffled(edit rng, [own, other], if rng.below(2) == 0 { " and " } else { " or " }))
-    } else {
-      parts.push(own)
-    }
+    size = 1 + rng.below(max_size)
+    inner = List.filled_by(size, at => draw_condition(edit rng, "f{n}_{at}", edit facts))
+    parts.push("at least {1 + rng.below(size)} of ({inner.join(", ")})")
   }
 
   // Half the time the counts are close, since that's where the warnings change.
