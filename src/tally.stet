@@ -38,10 +38,10 @@ spec fn Tally.excludes(self, blamed: Set<Int>, item: Item) -> Bool {
 }
 
 // Says whether to add up the counted group at `group`, after one of its parts was blocked for these
-// reasons. A short group has few combinations and a very long one is slow to add up, so for those
+// reasons. A short group's combinations are quicker to try. A very long one is slow to add up, so
 // it has to have taken more than a clash with one other goal. The answer only affects speed.
 fn is_worth_tallying(part_count: Size, group: Size, reasons: Set<Int>) -> Bool {
-  10 <= part_count <= 300 or reasons.size > 2 or reasons.has(group)
+  part_count >= 10 and (part_count <= 300 or reasons.size > 2 or reasons.has(group))
 }
 
 // Returns goals that can't all be met, if adding up shows that there are any. `group` is the
@@ -117,12 +117,13 @@ fn Tally.against(self, group: Size, item: Item) -> Set<Int>? {
 }
 
 // Returns goals that keep anyone from meeting `count` of the parts, if adding up shows that.
-fn Tally.too_few(self, count: Int, take parts: List<read Item>) -> Set<Int>? {
-  claim if result is some(blamed) { @caps(blamed, old parts, count - 1) }
+fn Tally.too_few(self, count: Int, parts: [read Item]) -> Set<Int>? {
+  claim if result is some(blamed) { @caps(blamed, parts, count - 1) }
 
-  parts.sort_by_int(part => first_fact(part) else -1)
-  var total = 0, blamed = Set<Int>()
-  runs = parts.chunks_by(part => first_fact(part))
+  var (left, blamed) = @still_open(parts)
+  var total = 0
+  left.sort_by_int(part => first_fact(part) else -1)
+  runs = left.chunks_by(part => first_fact(part))
   for at, run in runs {
     invariant @caps(blamed, runs[..at].flat_map(each => each), total)
 
@@ -132,6 +133,35 @@ fn Tally.too_few(self, count: Int, take parts: List<read Item>) -> Set<Int>? {
   }
 
   if total < count { blamed } else { none }
+}
+
+// Leaves out each group that a goal rules out, and blames that goal. It may take several of the
+// group's facts to see that.
+fn Tally.still_open(self, parts: [read Item]) -> (List<read Item>, Set<Int>) {
+  claim every at in result.1 { 0 <= at < @goals.size }
+  claim every applicant: List<Int> {
+    misses_one(@goals, result.1, applicant)
+      or parts.count(part => meets(part, applicant))
+        == result.0.count(part => meets(part, applicant))
+  }
+
+  var left = List<read Item>(), blamed = Set<Int>()
+  for index, part in parts {
+    invariant every at in blamed { 0 <= at < @goals.size }
+    invariant every applicant: List<Int> {
+      misses_one(@goals, blamed, applicant)
+        or parts[..index].count(each => meets(each, applicant))
+          == left.count(each => meets(each, applicant))
+    }
+
+    if part is not :check(_) and @goals.find_where(goal => are_exclusive(goal, part)) is some(at) {
+      blamed.add(at)
+    } else {
+      left.push(part)
+    }
+  }
+
+  (left, blamed)
 }
 
 // Returns the most of the parts that one answer to their fact can meet, and the goals that keep
@@ -262,20 +292,58 @@ fn without_opposites(parts: [Item], others: [Item]) -> (List<read Item>, Int) {
   (kept + rest, pairs)
 }
 
-// Recognizes an item and its opposite, in whatever order each has its parts.
+spec fn never_both(one: Item, other: Item) -> Bool {
+  every applicant: List<Int> { not (meets(one, applicant) and meets(other, applicant)) }
+}
+
+// Whether one item is the other turned around, or their parts show that nobody meets both.
 fn are_exclusive(one: Item, other: Item) -> Bool {
-  claim if result {
-    every applicant: List<Int> { not (meets(one, applicant) and meets(other, applicant)) }
+  claim if result { never_both(one, other) }
+
+  are_opposites(one, other) or match (one, other) {
+    (:any(options), _) => options.all(option => are_exclusive(option, other))
+    (_, :any(options)) => options.all(option => are_exclusive(one, option))
+    (:all(parts), _) => parts.any(part => are_exclusive(part, other))
+    (_, :all(parts)) => parts.any(part => are_exclusive(one, part))
+    else => false
   }
+}
+
+// Whether one item is the other turned around, part for part, wherever each is in the file.
+fn are_opposites(one: Item, other: Item) -> Bool {
+  claim if result { never_both(one, other) }
 
   match (one, other) {
     (:check(a), :check(b)) => a.fact == b.fact and a.opposite().test == b.test
-    (:all(parts), :any(options)) =>
-      options.all(option => parts.any(part => are_exclusive(part, option)))
-    (:any(options), :all(parts)) =>
-      options.all(option => parts.any(part => are_exclusive(option, part)))
+    (:all(parts), :any(others)) | (:any(parts), :all(others)) => parts.size == others.size
+      and every at in 0..parts.size { are_opposites(parts[at], others[at]) }
+    (:at_least(count, parts), :at_least(more, others)) => {
+      if parts.size != others.size or count + more != parts.size + 1 { return false }
+      if not every at in 0..parts.size { are_opposites(parts[at], others[at]) } { return false }
+
+      prove every applicant: List<Int> {
+        parts.count(part => meets(part, applicant)) + others.count(part => meets(part, applicant))
+          <= parts.size
+      } by {
+        one_of_each_pair(parts, others, applicant)
+      }
+
+      true
+    }
     else => false
   }
+}
+
+proof fn one_of_each_pair(parts: [Item], others: [Item], applicant: [Int]) {
+  require parts.size == others.size
+  require every at in 0..parts.size {
+    not (meets(parts[at], applicant) and meets(others[at], applicant))
+  }
+
+  claim parts.count(part => meets(part, applicant)) + others.count(part => meets(part, applicant))
+    <= parts.size
+
+  if parts.size > 0 { one_of_each_pair(parts[1..], others[1..], applicant) }
 }
 
 // A counted group has none, since `next_chance` doesn't look into one.

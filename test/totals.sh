@@ -84,16 +84,16 @@ for order in forward backward scattered; do
   run '45 points from 5 scores' 15 "at least 45 of ($(bands 5))"
   expect_impossible '>= 70'
 
-  for course in 'c&' '(c& or w&)'; do
+  for course in 'c&' '(c& or w&)' '(c& and w&)'; do
     run "two tiers of 30 $course" 0 "$(tiers 30)"
     run "two tiers of 40 $course" 0 "$(tiers 40)"
 
-    for slip in '40 8 and 5' '30 15 and 14' '40 20 and 19'; do
+    for slip in '40 8 and 5' '30 15 and 14' '40 20 and 19' '40 5 and 0' '40 40 and 24'; do
       run "counts $slip of $course" 1 "$(counts $slip)"
       expect_count 1 'nobody can qualify for "A"'
     done
 
-    for slip in '30 15 or 14' '40 20 or 19'; do
+    for slip in '30 15 or 14' '40 20 or 19' '40 1 or 8'; do
       run "counts $slip of $course" 1 "$(counts $slip)"
       expect_count 1 'a requirement of "A" rules nobody out'
     done
