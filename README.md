@@ -212,7 +212,8 @@ In a clash, a group's number drops by one for each part that's left out or liste
 clash is true as it reads.
 
 The search for clashes is exact and always ends, but has no time limit. The checklists are printed
-before it starts.
+before it starts. It adds up the most that each fact can earn in a counted group, or in two of them
+together. That settles points and pairs of counts quickly, but the table shows what's still slow.
 
 | Rule | Time |
 |-|-|
@@ -225,8 +226,11 @@ before it starts.
 | Two `or` lists of 1,000 numbers that have few in common | minutes, as nearly every number gets a long warning |
 | `at least 20 of` 40 yes-or-no facts, even with 21 of them ruled out | well under a second |
 | A counted group of 3,000 parts | under a second, or 7 for 10,000 and a minute for 25,000. A clash that needs 1,500 of the 3,000 takes 4 seconds |
-| Counted groups whose counts contradict each other over the same facts, such as `at least 10 of` and `at most 9 of` one list of 20 | a second for 20 facts and four times as long for each two more, so far too long for 40 |
-| A counted group that needs 20 parts from 20 pairs that exclude each other, such as `a` and `not a` | a few seconds, and about twice as long for each further pair |
+| Two counts over one list of 40 conditions, in any order, whether they clash, rule nobody out or make two tiers | well under a second, even for 200 |
+| Points for 12 courses or 5 banded scores, with each part written once for each point | under a second, or about one if dozens of parts are impossible. For 40 courses with 40 impossible parts, 14 seconds |
+| Two counts over one list of nested or counted groups, if one needs just one part or all of them, such as `at least 2 of` and `at most 0 of` | 10 seconds for 22 parts like `((a or b) and c)`, 14 for 14 parts like `at least 2 of (a, b, c)`, and far too long for 40 |
+| Three or more counts that only clash all together, such as `at least 15 of` 28 facts and `at most 7 of` each half | half a second for 24 facts, 9 seconds for 28, and far too long for 40 |
+| Counts that leave only a total that the points can't make, such as exactly 17 when each fact earns 2 | a few seconds for 16 facts, about a minute for 20, and far too long for 40 |
 | A clash that runs through 80 nested counted groups | under a second, or up to half a minute for 200 |
 | A logic puzzle with over a hundred interlocking groups | minutes, or far longer |
 
@@ -281,13 +285,14 @@ a warning lists under "No applicant can meet".
 - The number of warnings worded for an award is the number of problems found, of all three kinds.
 - It never exits with 0 after failing to write a warning.
 - Parsing, wording the checklists and working out the warnings all come to an end. That doesn't say
-  how soon, or rule out ending in a crash. REVIEWS.md has a short rule that takes minutes, and an
-  enormous one that crashes.
+  how soon, or rule out ending in a crash. The table above has short rules that take minutes, and
+  REVIEWS.md has an enormous one that crashes.
 
 Only tested:
 
 - That the parser builds the facts and the rule that the text says, which files it refuses, and where
-  an error points. That includes reading `at most N` as `not at least N+1`.
+  an error points. That includes reading `at most N` as `not at least N+1`, and which texts count as the
+  same.
 - That a counted group is merged just when it needs one part or all of them.
 - That every pair of limits that should be joined is, and no other, where its box goes, and that a group
   of one box loses its heading. Tests compare random checklists with joining their lines by hand.
@@ -305,5 +310,5 @@ Only tested:
 - That separate clashes are all listed, where each is enough by itself.
 - That it doesn't crash. Indexes and arithmetic that the compiler can't prove safe are checked at run
   time, and a failed check stops the command.
-- That very large files finish (test/large.sh, test/tables.sh and test/counted.sh). The times above
-  were measured by hand.
+- That very large files finish (test/large.sh, test/tables.sh and test/counted.sh), and that points and
+  pairs of counts take under five seconds (test/totals.sh). The times above were measured by hand.

@@ -1,5 +1,9 @@
 # Reviews
 
+Each review describes the program at the commit that it names. Both bugs below have since been mended, as
+have the gaps about a slip in a count, a limit that's off the scale, and apostrophes and dashes. The owner
+has left the other gaps as they are.
+
 ## 2027-01-07, at 86e63d9
 
 One new bug, of speed. No wrong checklist or warning was found. The code hasn't changed since the review
