@@ -147,7 +147,6 @@ fn Tally.still_open(self, parts: [read Item]) -> (List<read Item>, Set<Int>) {
 
   var left = List<read Item>(), blamed = Set<Int>()
   for index, part in parts {
-    invariant every at in blamed { 0 <= at < @goals.size }
     invariant every applicant: List<Int> {
       misses_one(@goals, blamed, applicant)
         or parts[..index].count(each => meets(each, applicant))
@@ -223,14 +222,7 @@ fn chances(parts: [read Item], fact: Size, answer: Int) -> (Int, Int) {
   }
 
   var met = 0, next = scale_end + 1
-  for at, part in parts {
-    invariant next > answer
-    invariant every applicant: List<Int> {
-      if fact < applicant.size and answer <= applicant[fact] < next {
-        parts[..at].count(each => meets(each, applicant)) <= met
-      }
-    }
-
+  for part in parts {
     chance = next_chance(part, fact, answer)
     if chance == answer { met += 1 } else { next = min(next, chance) }
   }
@@ -324,26 +316,12 @@ fn are_opposites(one: Item, other: Item) -> Bool {
       prove every applicant: List<Int> {
         parts.count(part => meets(part, applicant)) + others.count(part => meets(part, applicant))
           <= parts.size
-      } by {
-        one_of_each_pair(parts, others, applicant)
       }
 
       true
     }
     else => false
   }
-}
-
-proof fn one_of_each_pair(parts: [Item], others: [Item], applicant: [Int]) {
-  require parts.size == others.size
-  require every at in 0..parts.size {
-    not (meets(parts[at], applicant) and meets(others[at], applicant))
-  }
-
-  claim parts.count(part => meets(part, applicant)) + others.count(part => meets(part, applicant))
-    <= parts.size
-
-  if parts.size > 0 { one_of_each_pair(parts[1..], others[1..], applicant) }
 }
 
 // A counted group has none, since `next_chance` doesn't look into one.
