@@ -153,6 +153,7 @@ fn Tally.still_open(self, parts: [read Item]) -> (List<read Item>, Set<Int>) {
           == left.count(each => meets(each, applicant))
     }
 
+    // The goal comes first, so that each of its demands is held against the whole of the part.
     if part is not :check(_) and @goals.find_where(goal => are_exclusive(goal, part)) is some(at) {
       blamed.add(at)
     } else {
