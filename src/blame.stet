@@ -1,7 +1,6 @@
 // What it means for a warning to be right. This is all for claims, and none of it runs.
-import ./checklist { Item, includes, meets, meets_only, parts_of }
+import ./checklist { Item, includes, is_impossible, meets, meets_only, parts_of }
 import ./rules { Condition, Fact, Place, is_possible }
-import ./search { is_impossible }
 
 pub spec fn cites(item: Item, place: Place) -> Bool {
   any condition: Condition { includes(item, condition) and condition.place == place }

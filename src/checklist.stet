@@ -1,5 +1,5 @@
 // Turns a rule into a checklist, which has no negated groups for a student to untangle.
-import ./rules { Condition, Place, Rule, admits, holds, states }
+import ./rules { Condition, Fact, Place, Rule, admits, holds, is_possible, states }
 
 pub type Item =
   | check(Condition)
@@ -14,6 +14,12 @@ pub spec fn meets(item: Item, applicant: [Int]) -> Bool {
     :all(parts) => every part in parts { meets(part, applicant) }
     :any(parts) => any part in parts { meets(part, applicant) }
     :at_least(count, parts) => parts.count(part => meets(part, applicant)) >= count
+  }
+}
+
+pub spec fn is_impossible(facts: [Fact], item: Item) -> Bool {
+  every applicant: List<Int> {
+    if is_possible(facts, applicant) { not meets(item, applicant) }
   }
 }
 

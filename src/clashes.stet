@@ -4,9 +4,10 @@
 // condition may clash with each of several alternatives. Nobody can meet it, but someone could if
 // any one more of its conditions were waived.
 import ./blame { cites, covers, explains }
-import ./checklist { Item, all_of, any_of, at_least_of, includes, meets, meets_only }
+import ./checklist { Item, all_of, any_of, at_least_of, includes, is_impossible, meets, meets_only }
+import ./judge { is_met }
 import ./rules { Condition, Fact, Place, holds, is_possible }
-import ./search { can_be_met, is_impossible, is_met }
+import ./search { can_be_met }
 
 // `rest` is what's left of the item when some of its conditions are waived.
 spec fn is_left_of(rest: Item, item: Item) -> Bool {

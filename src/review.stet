@@ -1,9 +1,11 @@
 // Finds what nobody could meet in an award: the whole of it, or else some of its alternatives.
 import ./blame { all_explain, explains, is_closed, is_route, meets_all, meets_all_only }
-import ./checklist { Item, all_of, at_least_of, includes, meets, meets_only, parts_of }
+import ./checklist {
+  Item, all_of, at_least_of, includes, is_impossible, meets, meets_only, parts_of,
+}
 import ./clashes
 import ./rules { Condition, Fact, Place, Rule, admits, is_possible }
-import ./search { is_impossible }
+import ./search
 
 pub type Verdict = impossible(clashes: List<Item>) | possible(dead_ends: List<DeadEnd>)
 

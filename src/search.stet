@@ -9,20 +9,16 @@
 // counted group, it also adds up whether any choice of parts could do. See tally.stet.
 part tally
 
-import ./checklist { Item, meets, parts_of }
+import ./checklist { Item, is_impossible, meets, parts_of }
+import ./guesses { hardest_missed, next_to_count }
+import ./judge { accepts, is_met }
 import ./progress {
   a_part_uses_depth, a_shorter_goal_uses_depth, depth_left, implies, is_unused_part,
 }
-import ./rules { Fact, Test, is_possible, passes, scale_end }
+import ./rules { Fact, is_possible, passes, scale_end }
 
 // `blocked` has positions in the stack of goals.
 type Outcome = found | blocked(Set<Int>)
-
-pub spec fn is_impossible(facts: [Fact], item: Item) -> Bool {
-  every applicant: List<Int> {
-    if is_possible(facts, applicant) { not meets(item, applicant) }
-  }
-}
 
 spec fn misses_one(goals: [Item], blamed: Set<Int>, applicant: [Int]) -> Bool {
   any at in 0..goals.size { blamed.has(at) and not meets(goals[at], applicant) }
@@ -336,86 +332,5 @@ fn next_answer(goal: Item, fact: Size, answer: Int) -> Int {
     :compare(:unequal, _) | :none_of(_) | :yes => answer + 1
     :one_of(choices) => choices.filter(choice => choice > answer).min() else never_again
     :compare(_, _) | :no => never_again
-  }
-}
-
-// Returns the position of the missed part that has the fewest ways left to be met. Which part it
-// is only affects speed.
-fn hardest_missed(parts: [Item], goals: [Item], candidate: [Int]) -> Size {
-  proved require any part in parts { not meets(part, candidate) }
-  claim result < parts.size and not meets(parts[result], candidate)
-
-  is_settled = settled_facts(goals, candidate.size)
-  parts.find_min_by(part => match part {
-    _ if is_met(part, candidate) => Int.max_value()
-    :any(options) => options.count(option => not looks_blocked(option, is_settled, candidate))
-    :at_least(count, options) =>
-      options.count(option => not looks_blocked(option, is_settled, candidate)) - count + 1
-    :check(_) | :all(_) => 0
-  }) else panic("a group that's missed has a part that's missed")
-}
-
-// Returns the position of a missed part of a counted group. Those that look blocked come first,
-// since they're the quickest to rule out. Which part it is only affects speed.
-fn next_to_count(parts: [Item], goals: [Item], candidate: [Int]) -> Size {
-  proved require any part in parts { not meets(part, candidate) }
-  claim result < parts.size and not meets(parts[result], candidate)
-
-  is_settled = settled_facts(goals, candidate.size)
-  parts.find_min_by(part => match part {
-    _ if is_met(part, candidate) => 2
-    _ if looks_blocked(part, is_settled, candidate) => 0
-    else => 1
-  }) else panic("a group that's missed has a part that's missed")
-}
-
-// Says of each fact whether some goal is a condition on it.
-fn settled_facts(goals: [Item], fact_count: Size) -> List<Bool> {
-  var is_settled = List.filled(fact_count, false)
-  for goal in goals {
-    if goal is :check(condition) { is_settled[condition.fact] = true }
-  }
-
-  is_settled
-}
-
-// Whether meeting the item would take changing an answer that some goal depends on.
-fn looks_blocked(item: Item, is_settled: [Bool], candidate: [Int]) -> Bool {
-  match item {
-    :check(condition) => is_settled[condition.fact] and not is_met(item, candidate)
-    :all(parts) => parts.any(part => looks_blocked(part, is_settled, candidate))
-    :any(parts) => parts.all(part => looks_blocked(part, is_settled, candidate))
-    :at_least(count, parts) =>
-      parts.count(part => not looks_blocked(part, is_settled, candidate)) < count
-  }
-}
-
-pub fn is_met(item: Item, applicant: [Int]) -> Bool {
-  claim result == meets(item, applicant)
-
-  match item {
-    :check(condition) => accepts(condition.test, applicant[condition.fact])
-    :all(parts) => parts.all(part => is_met(part, applicant))
-    :any(parts) => parts.any(part => is_met(part, applicant))
-    :at_least(count, parts) => parts.count(part => is_met(part, applicant)) >= count
-  }
-}
-
-fn accepts(test: Test, answer: Int) -> Bool {
-  claim result == passes(test, answer)
-
-  match test {
-    :compare(comparison, number) => match comparison {
-      :less => answer < number.point
-      :at_most => answer <= number.point
-      :equal => answer == number.point
-      :unequal => answer != number.point
-      :at_least => answer >= number.point
-      :more => answer > number.point
-    }
-    :one_of(choices) => choices.has(answer)
-    :none_of(choices) => not choices.has(answer)
-    :yes => answer >= 1
-    :no => answer <= 0
   }
 }
