@@ -9,42 +9,15 @@
 // counted group, it also adds up whether any choice of parts could do. See tally.stet.
 part tally
 
+import ./answers { change_answer, conditions_missed, next_chance }
 import ./checklist { Item, is_impossible, meets, parts_of }
+import ./goal_stack { Outcome, cannot_all_be_met, misses_one }
 import ./guesses { hardest_missed, next_to_count }
-import ./judge { accepts, is_met }
+import ./judge { is_met }
 import ./progress {
   a_part_uses_depth, a_shorter_goal_uses_depth, depth_left, implies, is_unused_part,
 }
-import ./rules { Fact, is_possible, passes, scale_end }
-
-// `blocked` has positions in the stack of goals.
-type Outcome = found | blocked(Set<Int>)
-
-spec fn misses_one(goals: [Item], blamed: Set<Int>, applicant: [Int]) -> Bool {
-  any at in 0..goals.size { blamed.has(at) and not meets(goals[at], applicant) }
-}
-
-// No possible applicant meets all of the blamed goals.
-spec fn cannot_all_be_met(facts: [Fact], goals: [Item], blamed: Set<Int>) -> Bool {
-  (every at in blamed { 0 <= at < goals.size }) and every applicant: List<Int> {
-    if is_possible(facts, applicant) { misses_one(goals, blamed, applicant) }
-  }
-}
-
-spec fn is_about(goal: Item, fact: Int) -> Bool {
-  goal is :check(condition) and condition.fact == fact
-}
-
-// The applicant meets every goal that's a condition on this fact.
-spec fn settles(goals: [Item], fact: Int, applicant: [Int]) -> Bool {
-  every goal in goals {
-    if is_about(goal, fact) { meets(goal, applicant) }
-  }
-}
-
-spec fn conditions_missed(goals: [Item], applicant: [Int]) -> Int {
-  goals.count(goal => goal is :check(_) and not meets(goal, applicant))
-}
+import ./rules { Fact, is_possible, scale_end }
 
 // Returns a possible applicant, for a search to start from.
 pub fn first_candidate(facts: [Fact]) -> List<Int> {
@@ -243,94 +216,5 @@ fn add_below(edit set: Set<Int>, more: Set<Int>, limit: Int) {
 
   for at in more {
     if at < limit { set.add(at) }
-  }
-}
-
-// Gives the candidate a new answer for one fact that passes every condition among the goals.
-fn change_answer(facts: [Fact], goals: [Item], fact: Size, edit candidate: List<Int>) -> Outcome {
-  proved require is_possible(facts, candidate)
-  claim is_possible(facts, candidate)
-  claim if result is :blocked(blamed) { cannot_all_be_met(facts, goals, blamed) }
-  claim if result is :found and not settles(goals, fact, old candidate) {
-    conditions_missed(goals, candidate) < conditions_missed(goals, old candidate)
-  }
-
-  // Going on from the current answer saves passing again over all those that were ruled out before.
-  if answer_from(facts, goals, fact, candidate[fact] + 1, edit candidate) is :found {
-    return :found
-  }
-
-  answer_from(facts, goals, fact, facts[fact].low, edit candidate)
-}
-
-// Gives the candidate the first such answer from `start` up.
-fn answer_from(
-  facts: [Fact],
-  goals: [Item],
-  fact: Size,
-  start: Int,
-  edit candidate: List<Int>,
-) -> Outcome {
-  proved require is_possible(facts, candidate) and fact < facts.size and facts[fact].low <= start
-  claim is_possible(facts, candidate)
-  claim if result is :blocked(blamed) and start == facts[fact].low {
-    cannot_all_be_met(facts, goals, blamed)
-  }
-
-  claim if result is :found {
-    settles(goals, fact, candidate)
-      and candidate == (old candidate).with_item_at(fact, candidate[fact])
-  } else {
-    candidate == old candidate
-  }
-
-  var answer = start, blamed = Set<Int>()
-  while answer <= facts[fact].high {
-    // The blamed goals rule out every answer so far.
-    invariant every applicant: List<Int> {
-      if is_possible(facts, applicant) and start <= applicant[fact] < answer {
-        misses_one(goals, blamed, applicant)
-      }
-    }
-
-    // Blaming the goal that rules out the most keeps the blamed set small.
-    strictest =
-      goals.find_max_by(goal => next_answer(goal, fact, answer)) else panic("there's a goal")
-    next = next_answer(goals[strictest], fact, answer)
-    if next == answer {
-      candidate[fact] = answer
-      return :found
-    }
-
-    blamed.add(strictest)
-    answer = next
-  }
-
-  :blocked(blamed)
-}
-
-// Returns `answer` unless the goal is a condition on this fact that refuses it, and then the end of
-// a run of answers that it refuses.
-fn next_answer(goal: Item, fact: Size, answer: Int) -> Int {
-  require answer <= scale_end
-  claim result >= answer
-  claim if result == answer and goal is :check(condition) and condition.fact == fact {
-    passes(condition.test, answer)
-  }
-
-  claim every applicant: List<Int> {
-    if fact < applicant.size and answer <= applicant[fact] < result { not meets(goal, applicant) }
-  }
-
-  :check(condition) = goal else return answer
-  if condition.fact != fact or accepts(condition.test, answer) { return answer }
-
-  never_again = scale_end + 1
-  match condition.test {
-    :compare(:at_least | :equal, number) if answer < number.point => number.point
-    :compare(:more, number) => number.point + 1
-    :compare(:unequal, _) | :none_of(_) | :yes => answer + 1
-    :one_of(choices) => choices.filter(choice => choice > answer).min() else never_again
-    :compare(_, _) | :no => never_again
   }
 }

@@ -231,29 +231,6 @@ fn chances(parts: [read Item], fact: Size, answer: Int) -> (Int, Int) {
   (met, next)
 }
 
-// Does for any item what `next_answer` does for a condition.
-fn next_chance(item: Item, fact: Size, answer: Int) -> Int {
-  require answer <= scale_end
-  claim result >= answer
-  claim every applicant: List<Int> {
-    if fact < applicant.size and answer <= applicant[fact] < result { not meets(item, applicant) }
-  }
-
-  match item {
-    :check(_) | :at_least(_, _) => next_answer(item, fact, answer)
-    :all(parts) => {
-      var next = answer
-      for part in parts { next = max(next, next_chance(part, fact, answer)) }
-      next
-    }
-    :any(parts) => {
-      var next = scale_end + 1
-      for part in parts { next = min(next, next_chance(part, fact, answer)) }
-      next
-    }
-  }
-}
-
 // Joins two lists of parts, but leaves out each group that has its opposite in the other list,
 // along with that opposite. Each such pair is worth just one, which can't be seen from one fact at
 // a time. Returns the number of pairs too.
