@@ -15,3 +15,7 @@ pub spec fn cannot_all_be_met(facts: [Fact], goals: [Item], blamed: Set<Int>) ->
     if is_possible(facts, applicant) { misses_one(goals, blamed, applicant) }
   }
 }
+
+// Whether a new goal was blocked by at most one other, going by the goals that were blamed. Such a
+// dead end is quick to find again, so it's seldom worth any work to avoid it.
+pub fn is_simple_clash(blamed: Set<Int>) -> Bool { blamed.size <= 2 }

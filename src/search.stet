@@ -6,18 +6,15 @@
 // tries each in turn. For a counted group it tries one part, and then the group without that part.
 // A dead end says which goals are to blame, so the search can go straight back to one of those, and
 // doesn't retry every combination of choices that had nothing to do with it. After a dead end in a
-// counted group, it also adds up whether any choice of parts could do. See tally.stet.
-part tally
-
-import ./answers { change_answer, conditions_missed, next_chance }
+// counted group, it may also add up whether any choice of parts could do. tally.stet decides when.
+import ./answers { change_answer, conditions_missed }
 import ./checklist { Item, is_impossible, meets, parts_of }
-import ./goal_stack { Outcome, cannot_all_be_met, misses_one }
+import ./goal_stack { Outcome, cannot_all_be_met, is_simple_clash, misses_one }
 import ./guesses { hardest_missed, next_to_count }
 import ./judge { is_met }
-import ./progress {
-  a_part_uses_depth, a_shorter_goal_uses_depth, depth_left, implies, is_unused_part,
-}
-import ./rules { Fact, is_possible, scale_end }
+import ./progress { a_part_uses_depth, a_shorter_goal_uses_depth, depth_left, is_unused_part }
+import ./rules { Fact, is_possible }
+import ./tally
 
 // Returns a possible applicant, for a search to start from.
 pub fn first_candidate(facts: [Fact]) -> List<Int> {
@@ -35,15 +32,14 @@ pub fn can_be_met(facts: [Fact], take item: Item, edit candidate: List<Int>) -> 
   claim terminates
 
   var goals: List<Item> = [item]
-  solve(facts, edit goals, edit candidate) is :found
+  solve(facts, edit goals, edit candidate, tally.Schedule()) is :found
 }
 
-// `is_tallied` says that adding up has found no shortfall since the last goal was added.
 fn solve(
   facts: [Fact],
   edit goals: List<Item>,
   edit candidate: List<Int>,
-  is_tallied: Bool = false,
+  schedule: tally.Schedule,
 ) -> Outcome {
   proved require is_possible(facts, candidate)
   claim goals == old goals and is_possible(facts, candidate)
@@ -72,7 +68,7 @@ fn solve(
       :at_least(count, parts) => {
         if parts.size < count { return :blocked(Set.of([missed])) }
         at = next_to_count(parts, goals, candidate)
-        return try_with_and_without(facts, at, missed, is_tallied, edit goals, edit candidate)
+        return try_with_and_without(facts, at, missed, schedule, edit goals, edit candidate)
       }
     }
   }
@@ -126,7 +122,7 @@ fn try_each(
     proof a_part_uses_depth(old goals, parent, opposites, option)
     goals.push(option)
     prove goals == old goals + opposites + [option]
-    outcome = solve(facts, edit goals, edit candidate)
+    outcome = solve(facts, edit goals, edit candidate, tally.Schedule())
     goals.truncate(goals.size - 1)
 
     // If only earlier goals are to blame, the other options would be blocked in the same way.
@@ -137,9 +133,10 @@ fn try_each(
 
     add_below(edit blamed, reasons, base)
 
-    // The later options needn't consider anyone who meets this one. That's only worth recording if
-    // it took more than a clash with one other goal to find out.
-    if option is :check(condition) and reasons.size > 2 { goals.push(:check(condition.opposite())) }
+    // The later options needn't consider anyone who meets this one.
+    if option is :check(condition) and not is_simple_clash(reasons) {
+      goals.push(:check(condition.opposite()))
+    }
   }
 
   goals.truncate(base)
@@ -151,7 +148,7 @@ fn try_with_and_without(
   facts: [Fact],
   at: Size,
   parent: Size,
-  is_tallied: Bool,
+  schedule: tally.Schedule,
   edit goals: List<Item>,
   edit candidate: List<Int>,
 ) -> Outcome {
@@ -168,15 +165,16 @@ fn try_with_and_without(
 
   base = goals.size
   :at_least(_, options) = goals[parent] else panic("the parent is a counted group")
-  part_count = options.size
   proof a_part_uses_depth(goals, parent, [], options[at])
   goals.push(copy options[at])
-  with_part = solve(facts, edit goals, edit candidate)
+  with_part = solve(facts, edit goals, edit candidate, tally.Schedule())
   goals.truncate(base)
   if with_part is not :blocked(reasons) or reasons.all(reason => reason < base) { return with_part }
 
-  should_tally = not is_tallied and is_worth_tallying(part_count, parent, reasons)
-  if should_tally and shortfall(facts, goals, parent) is some(blamed) { return :blocked(blamed) }
+  var kept_schedule = schedule
+  if kept_schedule.add_up_if_due(facts, goals, parent, reasons) is some(blamed) {
+    return :blocked(blamed)
+  }
 
   // The shorter group takes the group's place. On top of the stack, it would be given more parts
   // before the search noticed that those it has already chosen clash.
@@ -184,7 +182,7 @@ fn try_with_and_without(
   if edit goals[parent] is :at_least(_, parts) { _ = parts.remove(at) }
   proof one_part_fewer(group, at, goals[parent])
   proof a_shorter_goal_uses_depth(old goals, parent, at, goals[parent])
-  without_part = solve(facts, edit goals, edit candidate, is_tallied or should_tally)
+  without_part = solve(facts, edit goals, edit candidate, kept_schedule)
   goals[parent] = group
   if without_part is not :blocked(more) or not more.has(parent) { return without_part }
 

@@ -4,7 +4,64 @@
 //
 // A part that's about several facts goes with its first, and its conditions on the others count as
 // met. So a total may be too high, which only costs time, but it's never too low.
-part of search
+import ./answers { next_chance }
+import ./checklist { Item, meets }
+import ./goal_stack { cannot_all_be_met, is_simple_clash, misses_one }
+import ./progress { implies }
+import ./rules { Fact, is_possible, scale_end }
+
+// A group with fewer parts than this has so few combinations that it's quicker to try them.
+const min_parts = 10
+
+// A group with more parts than this is slow to add up, so it's only worth it after a hard dead end.
+// That's one that took more than a simple clash, or for which the group itself is to blame.
+const max_cheap_parts = 300
+
+// Decides when to add up, which only affects speed. That's after a part of a counted group has been
+// blocked, if the group is worth it, and at most once for each schedule. The search starts a new
+// schedule whenever it adds a goal, and keeps it while it only drops parts of counted groups.
+pub type Schedule { has_added_up: Bool }
+
+pub fn Schedule.new() -> Schedule { Schedule { has_added_up: false } }
+
+// A part of the counted group at `group` has just been blocked for these reasons. Returns goals
+// that can't all be met, if it's time to add up and that shows that there are any.
+pub fn Schedule.add_up_if_due(
+  edit self,
+  facts: [Fact],
+  goals: [Item],
+  group: Size,
+  reasons: Set<Int>,
+) -> Set<Int>? {
+  proved require group < goals.size
+  claim if result is some(blamed) { cannot_all_be_met(facts, goals, blamed) }
+
+  :at_least(_, parts) = goals[group] else panic("the search is working on a counted group")
+  was_hard = not is_simple_clash(reasons) or reasons.has(group)
+  is_worthwhile = parts.size >= min_parts and (parts.size <= max_cheap_parts or was_hard)
+  if @has_added_up or not is_worthwhile { return none }
+
+  @has_added_up = true
+  shortfall(facts, goals, group)
+}
+
+// Returns goals that can't all be met, if adding up shows that there are any. `group` is the
+// position of the counted group that the search is working on.
+fn shortfall(facts: [Fact], goals: [Item], group: Size) -> Set<Int>? {
+  proved require group < goals.size
+  claim if result is some(blamed) { cannot_all_be_met(facts, goals, blamed) }
+
+  tally = Tally(facts, goals)
+
+  // The other goals come first. If two counts clash, the parts chosen so far needn't be blamed.
+  for at, goal in goals {
+    if goal is :check(_) { continue }
+    if tally.against(group, goal) is some(blamed) { return with_goal(blamed, at) }
+  }
+
+  :at_least(count, parts) = goals[group] else panic("the search is working on a counted group")
+  with_goal(try tally.too_few(count, borrowed(parts)), group)
+}
 
 // Something that the goal at `source` asks of everyone.
 data Demand { item: read Item, source: Size }
@@ -35,31 +92,6 @@ spec fn Tally.excludes(self, blamed: Set<Int>, item: Item) -> Bool {
       not meets(item, applicant)
     }
   }
-}
-
-// Says whether to add up the counted group at `group`, after one of its parts was blocked for these
-// reasons. A short group's combinations are quicker to try. A very long one is slow to add up, so
-// it has to have taken more than a clash with one other goal. The answer only affects speed.
-fn is_worth_tallying(part_count: Size, group: Size, reasons: Set<Int>) -> Bool {
-  part_count >= 10 and (part_count <= 300 or reasons.size > 2 or reasons.has(group))
-}
-
-// Returns goals that can't all be met, if adding up shows that there are any. `group` is the
-// position of the counted group that the search is working on.
-fn shortfall(facts: [Fact], goals: [Item], group: Size) -> Set<Int>? {
-  proved require group < goals.size
-  claim if result is some(blamed) { cannot_all_be_met(facts, goals, blamed) }
-
-  tally = Tally(facts, goals)
-
-  // The other goals come first. If two counts clash, the parts chosen so far needn't be blamed.
-  for at, goal in goals {
-    if goal is :check(_) { continue }
-    if tally.against(group, goal) is some(blamed) { return with_goal(blamed, at) }
-  }
-
-  :at_least(count, parts) = goals[group] else panic("the search is working on a counted group")
-  with_goal(try tally.too_few(count, borrowed(parts)), group)
 }
 
 // A group that needs all its parts demands each, even those that the search hasn't come to yet.
@@ -105,7 +137,10 @@ fn Tally.against(self, group: Size, item: Item) -> Set<Int>? {
     :at_least(count, parts) => {
       :at_least(more, others) = @goals[group] else panic("the search is working on a counted group")
 
-      // This is that same group, perhaps from before it was shortened.
+      // The search's own group turns up here too, perhaps from before it was shortened, and
+      // `shortfall` adds that one up by itself. One shared part gives it away, since shortening
+      // only removes parts, and each condition has its own place in the file, so no other group has
+      // an equal part. To skip a group wrongly would only cost time.
       if parts.has(others[0]) { return none }
 
       // Whoever meets both groups meets as many of their parts as the two counts add up to.
