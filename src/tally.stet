@@ -144,8 +144,11 @@ fn Tally.against(self, group: Size, item: Item) -> Set<Int>? {
       if parts.has(others[0]) { return none }
 
       // Whoever meets both groups meets as many of their parts as the two counts add up to.
-      (both, pairs) = without_opposites(parts, others)
-      if @too_few(count + more - pairs, both) is some(blamed) { return with_goal(blamed, group) }
+      joined = without_opposites(parts, others)
+      if @too_few(count + more - joined.pair_count, joined.parts) is some(blamed) {
+        return with_goal(blamed, group)
+      }
+
       @too_few(count, borrowed(parts))
     }
   }
@@ -155,29 +158,32 @@ fn Tally.against(self, group: Size, item: Item) -> Set<Int>? {
 fn Tally.too_few(self, count: Int, parts: [read Item]) -> Set<Int>? {
   claim if result is some(blamed) { @caps(blamed, parts, count - 1) }
 
-  var (left, blamed) = @still_open(parts)
-  var total = 0
+  open = @still_open(parts)
+  var left = take open.parts, blamed = take open.blamed, total = 0
   left.sort_by_int(part => first_fact(part) else -1)
   runs = left.chunks_by(part => first_fact(part))
   for at, run in runs {
     invariant @caps(blamed, runs[..at].flat_map(each => each), total)
 
-    (most, reasons) = @most_met(first_fact(run[0]), run)
-    total += most
-    blamed.add_all(reasons)
+    cap = @most_met(first_fact(run[0]), run)
+    total += cap.most
+    blamed.add_all(cap.blamed)
   }
 
   if total < count { blamed } else { none }
 }
 
+// The parts that still count for those who meet the blamed goals.
+data OpenParts { parts: List<read Item>, blamed: Set<Int> }
+
 // Leaves out each group that a goal rules out, and blames that goal. It may take several of the
 // group's facts to see that.
-fn Tally.still_open(self, parts: [read Item]) -> (List<read Item>, Set<Int>) {
-  claim every at in result.1 { 0 <= at < @goals.size }
+fn Tally.still_open(self, parts: [read Item]) -> OpenParts {
+  claim every at in result.blamed { 0 <= at < @goals.size }
   claim every applicant: List<Int> {
-    misses_one(@goals, result.1, applicant)
+    misses_one(@goals, result.blamed, applicant)
       or parts.count(part => meets(part, applicant))
-        == result.0.count(part => meets(part, applicant))
+        == result.parts.count(part => meets(part, applicant))
   }
 
   var left = List<read Item>(), blamed = Set<Int>()
@@ -196,29 +202,32 @@ fn Tally.still_open(self, parts: [read Item]) -> (List<read Item>, Set<Int>) {
     }
   }
 
-  (left, blamed)
+  OpenParts { parts: left, blamed }
 }
+
+// Nobody who meets the blamed goals meets more than `most` of some parts.
+data Cap { most: Int, blamed: Set<Int> }
 
 // Returns the most of the parts that one answer to their fact can meet, and the goals that keep
 // that from being more.
-fn Tally.most_met(self, about: Size?, parts: [read Item]) -> (Int, Set<Int>) {
-  claim @caps(result.1, parts, result.0)
+fn Tally.most_met(self, about: Size?, parts: [read Item]) -> Cap {
+  claim @caps(result.blamed, parts, result.most)
 
-  fact = about else return (parts.size, Set())
-  (most, blamed) = @best_answer(fact, parts, @demands.get(fact) else [])
+  fact = about else return Cap { most: parts.size, blamed: Set() }
+  cap = @best_answer(fact, parts, @demands.get(fact) else [])
 
   // To blame goals that make no difference would send the search back to retry them.
-  if blamed.is_empty() or most < @best_answer(fact, parts, []).0 {
-    (most, blamed)
+  if cap.blamed.is_empty() or cap.most < @best_answer(fact, parts, []).most {
+    cap
   } else {
-    (most, Set())
+    Cap { most: cap.most, blamed: Set() }
   }
 }
 
 // Does the same for just the answers that the demands allow.
-fn Tally.best_answer(self, fact: Size, parts: [read Item], demands: [Demand]) -> (Int, Set<Int>) {
+fn Tally.best_answer(self, fact: Size, parts: [read Item], demands: [Demand]) -> Cap {
   proved require follow_from(demands, @goals)
-  claim @caps(result.1, parts, result.0)
+  claim @caps(result.blamed, parts, result.most)
 
   var most = 0, answer = Int(@facts[fact].low), blamed = Set<Int>()
   while answer <= @facts[fact].high {
@@ -239,21 +248,24 @@ fn Tally.best_answer(self, fact: Size, parts: [read Item], demands: [Demand]) ->
       continue
     }
 
-    (met, next) = chances(parts, fact, answer)
-    most = max(most, met)
-    answer = next
+    stretch = stretch_from(parts, fact, answer)
+    most = max(most, stretch.most)
+    answer = stretch.end
   }
 
-  (most, blamed)
+  Cap { most, blamed }
 }
 
-// Counts the parts that this answer may meet, and returns the next answer that may meet another.
-fn chances(parts: [read Item], fact: Size, answer: Int) -> (Int, Int) {
+// No answer from some start up to `end`, exclusive, meets more than `most` of some parts.
+data Stretch { most: Int, end: Int }
+
+// Counts the parts that this answer may meet. The stretch ends at the next that may meet another.
+fn stretch_from(parts: [read Item], fact: Size, answer: Int) -> Stretch {
   require answer <= scale_end
-  claim result.1 > answer
+  claim result.end > answer
   claim every applicant: List<Int> {
-    if fact < applicant.size and answer <= applicant[fact] < result.1 {
-      parts.count(part => meets(part, applicant)) <= result.0
+    if fact < applicant.size and answer <= applicant[fact] < result.end {
+      parts.count(part => meets(part, applicant)) <= result.most
     }
   }
 
@@ -263,16 +275,19 @@ fn chances(parts: [read Item], fact: Size, answer: Int) -> (Int, Int) {
     if chance == answer { met += 1 } else { next = min(next, chance) }
   }
 
-  (met, next)
+  Stretch { most: met, end: next }
 }
+
+// Two lists of parts as one, apart from some pairs of parts that are each worth just one.
+data JoinedParts { parts: List<read Item>, pair_count: Int }
 
 // Joins two lists of parts, but leaves out each group that has its opposite in the other list,
 // along with that opposite. Each such pair is worth just one, which can't be seen from one fact at
-// a time. Returns the number of pairs too.
-fn without_opposites(parts: [Item], others: [Item]) -> (List<read Item>, Int) {
+// a time.
+fn without_opposites(parts: [Item], others: [Item]) -> JoinedParts {
   claim every applicant: List<Int> {
     parts.count(part => meets(part, applicant)) + others.count(part => meets(part, applicant))
-      <= result.0.count(part => meets(part, applicant)) + result.1
+      <= result.parts.count(part => meets(part, applicant)) + result.pair_count
   }
 
   var kept = List<read Item>(), rest = borrowed(others), pairs = 0
@@ -294,7 +309,7 @@ fn without_opposites(parts: [Item], others: [Item]) -> (List<read Item>, Int) {
     }
   }
 
-  (kept + rest, pairs)
+  JoinedParts { parts: kept + rest, pair_count: pairs }
 }
 
 spec fn never_both(one: Item, other: Item) -> Bool {
