@@ -33,17 +33,6 @@ pub spec fn meets_only(item: Item, required: Set<Place>, applicant: [Int]) -> Bo
   }
 }
 
-// The applicant fails the item if only the conditions at the `counted` places can be ticked.
-spec fn misses_only(item: Item, counted: Set<Place>, applicant: [Int]) -> Bool {
-  match item {
-    :check(condition) => not (holds(condition, applicant) and counted.has(condition.place))
-    :all(parts) => any part in parts { misses_only(part, counted, applicant) }
-    :any(parts) => every part in parts { misses_only(part, counted, applicant) }
-    :at_least(count, parts) =>
-      parts.size - parts.count(part => misses_only(part, counted, applicant)) < count
-  }
-}
-
 pub spec fn includes(item: Item, condition: Condition) -> Bool {
   match item {
     :check(own) => own == condition
@@ -67,38 +56,6 @@ pub fn Item.conditions(self) -> List<Condition> {
   match self {
     :check(condition) => [condition]
     :all(parts) | :any(parts) | :at_least(_, parts) => parts.flat_map(part => part.conditions())
-  }
-}
-
-// The item has a condition that's the opposite of this one.
-spec fn denies(item: Item, condition: Condition) -> Bool {
-  match item {
-    :check(own) => own.opposite() == condition
-    :all(parts) | :any(parts) | :at_least(_, parts) => any part in parts { denies(part, condition) }
-  }
-}
-
-// To meet `failing` is to fail the item. It has the item's conditions turned around, and to waive
-// one of them is to strike that one off the item.
-pub spec fn is_opposite_of(failing: Item, item: Item) -> Bool {
-  (every applicant: List<Int> { meets(failing, applicant) != meets(item, applicant) })
-    and (every condition: Condition { includes(failing, condition) == denies(item, condition) })
-    and every places: Set<Place> {
-      every applicant: List<Int> {
-        meets_only(failing, places, applicant) == misses_only(item, places, applicant)
-      }
-    }
-}
-
-// Returns what it takes to fail the item.
-pub fn Item.opposite(self) -> Item {
-  claim is_opposite_of(result, self)
-
-  match self {
-    :check(condition) => :check(condition.opposite())
-    :all(parts) => :any(parts.map(part => part.opposite()))
-    :any(parts) => :all(parts.map(part => part.opposite()))
-    :at_least(count, parts) => :at_least(parts.size - count + 1, parts.map(part => part.opposite()))
   }
 }
 

@@ -1,8 +1,9 @@
 // Finds the requirements that rule nobody out, among the "at least one" groups, the counted groups
 // and the conditions whose number is off their fact's scale.
 import ./blame { all_explain }
-import ./checklist { Item, is_opposite_of, meets }
+import ./checklist { Item, meets }
 import ./clashes
+import ./opposites { is_opposite_of }
 import ./rules { Fact, Rule, admits, is_possible }
 import ./search
 
@@ -83,7 +84,7 @@ fn loopholes_in(facts: [Fact], item: Item, edit candidate: List<Int>) -> List<Lo
   claim none_missed(facts, result, item)
 
   if item is :any(_) | :at_least(_, _) or is_off_the_scale(facts, item) {
-    failing = item.opposite()
+    failing = opposites.of(item)
     move_toward(facts, failing, edit candidate)
     found = clashes.find(facts, failing, edit candidate)
     if not found.is_empty() { return [Loophole { requirement: item, clashes: found }] }
