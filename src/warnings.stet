@@ -1,7 +1,7 @@
 // Words the warnings about an award, for the staff who keep its file.
 import ./checklist { Item }
-import ./loopholes { Loophole }
-import ./review { DeadEnd }
+import ./loopholes
+import ./review
 import ./rules { Award, Fact, Place }
 import ./wording
 
@@ -14,44 +14,51 @@ pub fn about(facts: [Fact], award: Award) -> List<Warning> {
     == if review.of(facts, award.rule) is :possible(dead_ends) { dead_ends.size } else { 1 }
   claim terminates
 
-  contradictions: List<Warning> = match review.of(facts, award.rule) {
+  too_hard: List<Warning> = match review.of(facts, award.rule) {
     :impossible(clashes) => {
       message = "nobody can qualify for \"{award.title}\"{explained(facts, clashes)}"
       [Warning { place: award.place, message }]
     }
-    :possible(dead_ends) => dead_ends.map(dead => about_dead_end(facts, award.title, dead))
+    :possible(dead_ends) =>
+      dead_ends.map(dead => about_part(facts, award, :dead_end, dead.alternative, dead.clashes))
   }
 
-  found = loopholes.of(facts, award.rule)
-  contradictions + found.map(loophole => about_loophole(facts, award.title, loophole))
+  too_easy = loopholes.of(facts, award.rule)
+    .map(found => about_part(facts, award, :loophole, found.requirement, found.clashes))
+  too_hard + too_easy
 }
 
-fn about_dead_end(facts: [Fact], title: Str, dead: DeadEnd) -> Warning {
-  conditions = dead.alternative.conditions()
+// What may be wrong with one part of an award's checklist.
+type Problem = dead_end | loophole
+
+// The warning points at the part's first condition.
+fn about_part(
+  facts: [Fact],
+  award: Award,
+  problem: Problem,
+  part: Item,
+  clashes: [Item],
+) -> Warning {
+  (heading, lead, group_words) = match problem {
+    :dead_end => (
+      "one way to qualify for \"{award.title}\" is impossible, but another remains",
+      "The impossible alternative is",
+      "the",
+    )
+    :loophole =>
+      ("a requirement of \"{award.title}\" rules nobody out", "Nobody can fail", "the group of")
+  }
+
+  conditions = part.conditions()
   place = conditions[0].place
-  heading = "one way to qualify for \"{title}\" is impossible, but another remains"
   extent = if conditions.size == 1 {
     "the condition at"
   } else {
-    "the {conditions.size} conditions from"
+    "{group_words} {conditions.size} conditions from"
   }
 
-  message = "{heading}\n  The impossible alternative is {extent} {cited(place)}."
-  Warning { place, message: message + explained(facts, dead.clashes) }
-}
-
-fn about_loophole(facts: [Fact], title: Str, loophole: Loophole) -> Warning {
-  conditions = loophole.requirement.conditions()
-  place = conditions[0].place
-  heading = "a requirement of \"{title}\" rules nobody out"
-  extent = if conditions.size == 1 {
-    "the condition at"
-  } else {
-    "the group of {conditions.size} conditions from"
-  }
-
-  message = "{heading}\n  Nobody can fail {extent} {cited(place)}."
-  Warning { place, message: message + explained(facts, loophole.clashes) }
+  message = "{heading}\n  {lead} {extent} {cited(place)}."
+  Warning { place, message: message + explained(facts, clashes) }
 }
 
 fn cited(place: Place) -> Text { "line {place.line}, column {place.column}" }
