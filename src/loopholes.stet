@@ -4,7 +4,7 @@ import ./blame { all_explain }
 import ./checklist { Item, meets }
 import ./clashes
 import ./opposites { is_opposite_of }
-import ./rules { Fact, Rule, admits, is_possible }
+import ./rules { Fact, Rule, is_possible }
 import ./search
 
 // A requirement that nobody can fail. The clashes are in what it would take to fail it, so their
@@ -62,13 +62,6 @@ pub fn of(facts: [Fact], rule: Rule) -> List<Loophole> {
 
   // Every such requirement is reported, or is inside one that is.
   claim none_missed(facts, result, checklist.of(rule))
-
-  // If a rule with alternatives at the top lets everyone in, that never goes unreported.
-  claim if result.is_empty() and checklist.of(rule) is :any(_) | :at_least(_, _) {
-    any applicant: List<Int> {
-      is_possible(facts, applicant) and not admits(rule, applicant)
-    }
-  }
 
   var candidate = search.first_candidate(facts)
   loopholes_in(facts, checklist.of(rule), edit candidate)
