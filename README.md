@@ -251,7 +251,7 @@ a warning lists under "No applicant can meet".
 - Each range is a lower and an upper limit on one fact. Given those two limits, its sentence has both
   numbers as they were written, and is right about whether each end is included.
 
-**Contradictions** (src/review.stet, whose terms are in src/blame.stet)
+**Contradictions** (src/contradictions.stet, whose terms are in src/blame.stet)
 
 - An award is found impossible exactly when no possible applicant qualifies. So one impossible
   alternative, or part of a counted group, never condemns an award that has another way to qualify.

@@ -5,7 +5,7 @@ fn declare(lines: [Text]) -> List<Fact> {
   declared.facts
 }
 
-fn scale_of(line: Text) -> (Int, Int) {
+fn low_and_high(line: Text) -> (Int, Int) {
   fact = declare([line])[0]
   (fact.low, fact.high)
 }
@@ -16,12 +16,12 @@ fn mistake_in(lines: [Text]) -> Text {
 }
 
 test "each kind of fact has its possible answers" {
-  expect scale_of(`age "Age": whole number from 16 to 120`) == (16, 120)
-  expect scale_of(`gpa "GPA": number to 4`) == (-scale_end, 8_000_000)
-  expect scale_of(`income "Income": number from 0`) == (0, scale_end)
-  expect scale_of(`field "Field": one of "Art", "Law"`) == (0, 1)
-  expect scale_of(`field "Field": one of "Art", "Law", other`) == (0, 2)
-  expect scale_of(`veteran: yes "You served", no "You didn't serve"`) == (0, 1)
+  expect low_and_high(`age "Age": whole number from 16 to 120`) == (16, 120)
+  expect low_and_high(`gpa "GPA": number to 4`) == (-scale_end, 8_000_000)
+  expect low_and_high(`income "Income": number from 0`) == (0, scale_end)
+  expect low_and_high(`field "Field": one of "Art", "Law"`) == (0, 1)
+  expect low_and_high(`field "Field": one of "Art", "Law", other`) == (0, 2)
+  expect low_and_high(`veteran: yes "You served", no "You didn't serve"`) == (0, 1)
 }
 
 test "a declaration's mistakes have their places" {

@@ -1,5 +1,5 @@
 // Finds the requirements that rule nobody out, among the "at least one" groups, the counted groups
-// and the conditions whose number is off their fact's scale.
+// and the conditions whose number is outside their fact's declared range.
 import ./blame { all_explain }
 import ./checklist { Item, meets }
 import ./clashes
@@ -76,7 +76,7 @@ fn loopholes_in(facts: [Fact], item: Item, edit candidate: List<Int>) -> List<Lo
 
   claim none_missed(facts, result, item)
 
-  if item is :any(_) | :at_least(_, _) or is_off_the_scale(facts, item) {
+  if item is :any(_) | :at_least(_, _) or has_number_out_of_range(facts, item) {
     failing = opposites.of(item)
     move_toward(facts, failing, edit candidate)
     found = clashes.find(facts, failing, edit candidate)
@@ -91,8 +91,8 @@ fn loopholes_in(facts: [Fact], item: Item, edit candidate: List<Int>) -> List<Lo
   loopholes
 }
 
-// A limit at the very end of the scale, such as `gpa <= 4.0`, is taken to be meant.
-fn is_off_the_scale(facts: [Fact], item: Item) -> Bool {
+// A limit at the very end of the range, such as `gpa <= 4.0`, is taken to be meant.
+fn has_number_out_of_range(facts: [Fact], item: Item) -> Bool {
   :check(condition) = item else return false
   fact = facts[condition.fact]
   condition.test is :compare(_, number) and (number.point < fact.low or number.point > fact.high)

@@ -32,7 +32,7 @@ test "conditions outside a group don't count" {
   expect found_in(["age > 9", "and (not veteran", "or veteran)"]) == "[2, 3] by [[2, 3]]"
 }
 
-test "a condition isn't a loophole if its number is on the scale, and nor is an `and` group" {
+test "a condition isn't a loophole if its number is in range, and nor is an `and` group" {
   expect found_in([each("age <= 4", "age >= 1 and age <= 4", "not (age < 1 or age > 4)")]) == ""
 }
 
@@ -68,7 +68,7 @@ test "a group is found inside a counted one, unless that's a loophole too" {
     == "[1, 2, 3, 4] by [[1, 2, 3, 4]]"
 }
 
-test "a condition that's off the scale is a loophole if everybody meets it" {
+test "a condition that's out of range is a loophole if everybody meets it" {
   expect found_in([each("age <= 5", "age < 5", "age != 9", "age > 0", "not gpa < -0.000001")])
     == "[1] by [[1]]"
   expect found_in([each("age >= 5", "age = 9", "not age <= 5", "gpa <= 999,999")]) == ""

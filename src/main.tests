@@ -201,7 +201,7 @@ test "one condition can keep a nested group from ruling anyone out" with scenari
   with_file(text, () => { expect run_command("in") == CommandResult { stdout, stderr } })
 }
 
-test "a group is judged alone, and a limit that's on the scale isn't judged" with scenarios {
+test "a group is judged alone, and a limit that's in range isn't judged" with scenarios {
   text = """
     fact age "Your age": whole number from 0 to 120
     fact gpa "Your GPA": number from 0 to 4.0
@@ -223,7 +223,7 @@ test "a group is judged alone, and a limit that's on the scale isn't judged" wit
   with_file(text, () => { expect run_command("in") == CommandResult { stdout } })
 }
 
-test "a limit that's off its fact's scale rules nobody out" with scenarios {
+test "a limit that's outside its fact's range rules nobody out" with scenarios {
   number = each("35", "3,500")
   text = """
     fact gpa "Your GPA": number from 0 to 4.0

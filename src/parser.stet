@@ -9,7 +9,7 @@ import ./well_formed { has_declared_answers, is_well_formed, later_facts_do_no_h
 const max_nesting = 200
 
 pub fn parse(text: Str) -> RuleFile {
-  // Each fact has just the answers that it was declared with, and each condition is on its scale.
+  // Each fact has just the answers that it was declared with, and each condition suits its fact.
   claim if succeeds {
     every fact in result.facts { has_declared_answers(fact) }
   }

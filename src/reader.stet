@@ -2,7 +2,7 @@
 import ./rules { Number, Place }
 import ./numbers
 import ./tokens { Kind, Mistake, Token }
-import ./well_formed { is_on_scale }
+import ./well_formed { has_exact_point }
 
 pub type Reader { tokens: List<Token>, at: Size = 0 }
 
@@ -47,7 +47,7 @@ pub fn Reader.token(edit self, kind: Kind, wanted: Str) -> Token {
 }
 
 pub fn Reader.number(edit self, is_whole: Bool) -> Number {
-  claim if succeeds { is_on_scale(result, is_whole) }
+  claim if succeeds { has_exact_point(result, is_whole) }
 
   token = @token(:number, "a number")
   numbers.read(token.text, is_whole) catch problem {

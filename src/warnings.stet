@@ -1,7 +1,7 @@
 // Words the warnings about an award, for the staff who keep its file.
 import ./checklist { Item }
+import ./contradictions
 import ./loopholes
-import ./review
 import ./rules { Award, Fact, Place }
 import ./wording
 
@@ -11,10 +11,10 @@ pub data Warning { place: Place, message: Text }
 pub fn about(facts: [Fact], award: Award) -> List<Warning> {
   // Each finding gets one warning.
   claim result.size - loopholes.of(facts, award.rule).size
-    == if review.of(facts, award.rule) is :possible(dead_ends) { dead_ends.size } else { 1 }
+    == if contradictions.of(facts, award.rule) is :possible(dead_ends) { dead_ends.size } else { 1 }
   claim terminates
 
-  too_hard: List<Warning> = match review.of(facts, award.rule) {
+  too_hard: List<Warning> = match contradictions.of(facts, award.rule) {
     :impossible(clashes) => {
       message = "nobody can qualify for \"{award.title}\"{explained(facts, clashes)}"
       [Warning { place: award.place, message }]
@@ -77,7 +77,7 @@ fn explained(facts: [Fact], clashes: [Item]) -> Text {
 
     // The fault may be in a declaration, such as a list of choices that lacks `other`.
     for at in Set.of(clash.conditions().map(condition => condition.fact)) {
-      if limits(facts[at]) is some(declared) {
+      if describe_declaration(facts[at]) is some(declared) {
         out.add("\n  Line {facts[at].line} says that `{facts[at].name}` is {declared}.")
       }
     }
@@ -97,7 +97,7 @@ fn add_item(edit out: Text, facts: [Fact], item: Item, indent: Str) {
 }
 
 // Says how a fact's declaration limits its answers, if it does.
-fn limits(fact: Fact) -> Text? {
+fn describe_declaration(fact: Fact) -> Text? {
   match fact.kind {
     :number(number) => {
       noun = if number.is_whole { "a whole number" } else { "a number" }

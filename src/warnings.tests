@@ -165,17 +165,17 @@ fn conditions_of(formula: Formula) -> List<Formula> {
   }
 }
 
-fn is_off_the_scale(world: World, formula: Formula) -> Bool {
+fn is_out_of_range(world: World, formula: Formula) -> Bool {
   :compares(fact, _, _, value) = formula else return false
   :number(range) = world.facts[fact] else panic("f{fact} isn't a number")
   (range.from is some(from) and value < model.value_of(from))
     or (range.to is some(to) and value > model.value_of(to))
 }
 
-// Finds the outermost "at least" groups and conditions off the scale that nobody fails, by trying
+// Finds the outermost "at least" groups and out-of-range conditions that nobody fails, by trying
 // everyone.
 fn parts_nobody_fails(world: World, part: Part) -> List<Part> {
-  if (part.formula is :any(_) | :at_least(_, _) or is_off_the_scale(world, part.formula))
+  if (part.formula is :any(_) | :at_least(_, _) or is_out_of_range(world, part.formula))
       and world.everyone.all(person => part.formula.admits(person)) {
     return [part]
   }
@@ -250,7 +250,7 @@ test "the worlds reach awards with several groups that nobody fails" {
   })
 }
 
-test "the worlds reach each way for everybody to meet a condition that's off the scale" {
+test "the worlds reach each way for everybody to meet a condition that's out of range" {
   drawn = List.filled_by(30, seed => model.worlds(u64(seed))).flat_map(batch => copy batch)
   parts = drawn.flat_map(expected_loopholes)
   symbol = each("<", "<=", "!=", ">=", ">")

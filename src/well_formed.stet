@@ -3,19 +3,20 @@
 import ./rules { Fact, Kind, Number, Rule, Test, scale_end }
 import ./scale { is_at, meaning }
 
-pub spec fn is_on_scale(number: Number, is_whole: Bool) -> Bool {
+// The number's point stands for just what was written. It may be outside its fact's declared range.
+pub spec fn has_exact_point(number: Number, is_whole: Bool) -> Bool {
   is_at(meaning(number.written), number.point, is_whole)
 }
 
 spec fn is_end(point: Int, declared: Number?, is_whole: Bool, otherwise: Int) -> Bool {
   if declared is some(number) {
-    point == number.point and is_on_scale(number, is_whole)
+    point == number.point and has_exact_point(number, is_whole)
   } else {
     point == otherwise
   }
 }
 
-// The fact's scale has the answers that its declaration allows, and no others.
+// From `low` to `high` are the answers that the fact's declaration allows, and no others.
 pub spec fn has_declared_answers(fact: Fact) -> Bool {
   match fact.kind {
     :number(about) => is_end(fact.low, about.from, about.is_whole, -scale_end)
@@ -27,7 +28,7 @@ pub spec fn has_declared_answers(fact: Fact) -> Bool {
 
 pub spec fn suits(test: Test, kind: Kind) -> Bool {
   match test {
-    :compare(_, number) => kind is :number(about) and is_on_scale(number, about.is_whole)
+    :compare(_, number) => kind is :number(about) and has_exact_point(number, about.is_whole)
     :one_of(listed) | :none_of(listed) => kind is :choice(about)
       and listed.size > 0
       and every at in listed { 0 <= at < about.choices.size }
