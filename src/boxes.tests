@@ -1,10 +1,8 @@
-import ./model
-import ./parser
+import ./samples
 
 // Shows a rule's boxes, with each condition as its position in the rule, and a range as `1..2`.
 fn layout(rule: Str) -> Text {
-  file = parser.parse("{model.declared_facts}\naward \"A\" \{ {rule} }")
-  item = checklist.of(file.awards[0].rule)
+  item = samples.of(rule).item()
   sketch(of(item), item.conditions())
 }
 

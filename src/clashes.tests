@@ -1,12 +1,10 @@
-import ./model
-import ./parser
+import ./samples { lines_of }
 
 // Returns the lines of each clash's conditions, counted from the rule's first.
 fn clashing_lines(rule: [Text]) -> List<List<Int>> {
-  file = parser.parse("{model.declared_facts} award \"A\" \{\n{rule.join("\n")} }")
-  var candidate = search.first_candidate(file.facts)
-  found = find(file.facts, checklist.of(file.awards[0].rule), edit candidate)
-  found.map(clash => places_in(clash).map(place => place.line - 4))
+  sample = samples.of(rule.join("\n"))
+  var candidate = search.first_candidate(sample.facts)
+  find(sample.facts, sample.item(), edit candidate).map(lines_of)
 }
 
 test "a rule that someone can meet has no clash" {
@@ -40,10 +38,9 @@ test "a group with no alternatives is one clash, and isn't found again forever" 
 }
 
 test "a counted group in a clash needs one fewer for each part that's left out" {
-  rule = "veteran or age = 1 or gpa > 3 or age = 2 or age = 3"
-  file = parser.parse("{model.declared_facts} award \"A\" \{ {rule} }")
-  :any(parts) = checklist.of(file.awards[0].rule) else panic("it's a list of alternatives")
-  var candidate = search.first_candidate(file.facts)
-  expect find(file.facts, :at_least(4, parts), edit candidate)
+  sample = samples.of("veteran or age = 1 or gpa > 3 or age = 2 or age = 3")
+  :any(parts) = sample.item() else panic("it's a list of alternatives")
+  var candidate = search.first_candidate(sample.facts)
+  expect find(sample.facts, :at_least(4, parts), edit candidate)
     == [:at_least(2, [parts[1], parts[3], parts[4]])]
 }

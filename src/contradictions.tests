@@ -1,14 +1,8 @@
-import ./model
-import ./parser
-
-// Gives the lines of the item's conditions, counted from the rule's first.
-fn lines_of(item: Item) -> List<Int> {
-  item.conditions().map(condition => condition.place.line - 4)
-}
+import ./samples { lines_of }
 
 fn verdict(rule: [Text]) -> Text {
-  file = parser.parse("{model.declared_facts} award \"A\" \{\n{rule.join("\n")} }")
-  match of(file.facts, file.awards[0].rule) {
+  sample = samples.of(rule.join("\n"))
+  match of(sample.facts, sample.award.rule) {
     :impossible(found) => "impossible by {found.map(lines_of)}"
     :possible([]) => "fine"
     :possible(dead_ends) => dead_ends

@@ -1,14 +1,8 @@
-import ./model
-import ./parser
-
-// Gives the lines of the item's conditions, counted from the rule's first.
-fn lines_of(item: Item) -> List<Int> {
-  item.conditions().map(condition => condition.place.line - 4)
-}
+import ./samples { lines_of }
 
 fn found_in(rule: [Text]) -> Text {
-  file = parser.parse("{model.declared_facts} award \"A\" \{\n{rule.join("\n")} }")
-  of(file.facts, file.awards[0].rule)
+  sample = samples.of(rule.join("\n"))
+  of(sample.facts, sample.award.rule)
     .map(loophole => "{lines_of(loophole.requirement)} by {loophole.clashes.map(lines_of)}")
     .join("; ")
 }
@@ -23,7 +17,7 @@ test "the declared facts say who could fail a group" {
   expect found_in(["age <= 2", "or age >= 3"]) == "[1, 2] by [[1, 2]]"
   expect found_in(["gpa <= 2", "or gpa >= 3"]) == ""
   expect found_in(["veteran", "or gpa >= 0"]) == "[1, 2] by [[2]]"
-  expect found_in([`field = "Art"`, `or field = "Law"`]) == ""
+  expect found_in([`field = "Art"`, `or field = "Law"`, `or field = "Film or TV"`]) == ""
 }
 
 test "conditions outside a group don't count" {

@@ -2,14 +2,6 @@
 // and a plain reading of what a rule means. It calls none of the program's code.
 import random
 
-// These are for tests that write their own rules.
-pub const declared_facts = """
-  fact age "Age": whole number from 1 to 4
-  fact gpa "GPA": number from 0
-  fact field "Field": one of "Art", "Law", other
-  fact veteran: yes "Served", no "Never served"
-  """
-
 // A number is counted in ten-millionths, which is finer than a file can write.
 pub type Answer = number(i128) | choice(Text) | yes | no
 pub data Person { answers: List<Answer> }

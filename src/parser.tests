@@ -2,15 +2,7 @@ import random
 import unicode
 import ./model
 import ./rules { Place }
-
-const declared_facts = """
-  fact age "Your age": whole number
-  fact field "Your field": one of "Art", "Law", other
-  fact veteran: yes "You served", no "You didn't serve"
-  """
-
-// The rule is on line 5.
-fn file_with(rule: Str) -> Text { "{declared_facts}\naward \"A\" \{\n{rule}\n}" }
+import ./samples { file_with }
 
 fn outline(rule: Rule) -> Text {
   match rule {
@@ -25,13 +17,16 @@ fn outline(rule: Rule) -> Text {
   }
 }
 
-fn parsed(rule: Str) -> Text { outline(parse(file_with(rule)).awards[0].rule) }
+fn parsed(rule: Str, facts: Str = samples.declared_facts) -> Text {
+  outline(samples.of(rule, facts).award.rule)
+}
 
 fn mistake_in_file(text: Str) -> Text {
   _ = parse(text) catch e { return "{e.place.line}:{e.place.column}: {e.message}" }
   "no mistake"
 }
 
+// The rule starts on line 3.
 fn mistake_in(rule: Str) -> Text { mistake_in_file(file_with(rule)) }
 
 test "each comparison is read" {
@@ -49,28 +44,28 @@ test "`not` applies to the next condition or group" {
 }
 
 test "a mistake in a condition has its place" {
-  expect mistake_in("agee > 1") == "5:1: no fact named `agee` is declared above this"
+  expect mistake_in("agee > 1") == "3:1: no fact named `agee` is declared above this"
   expect mistake_in("age 18")
-    == "5:5: expected `<`, `<=`, `=`, `!=`, `>=` or `>` after the number `age`, but found `18`"
-  expect mistake_in("age > age") == "5:7: expected a number, but found `age`"
+    == "3:5: expected `<`, `<=`, `=`, `!=`, `>=` or `>` after the number `age`, but found `18`"
+  expect mistake_in("age > age") == "3:7: expected a number, but found `age`"
   expect mistake_in(`field < "Art"`)
-    == "5:7: expected `=`, `!=`, `in` or `not in` after the choice `field`, but found `<`"
-  expect mistake_in(`field = "law"`) == "5:9: \"law\" isn't among the choices declared for `field`"
-  expect mistake_in("field in ()") == "5:11: expected a choice in double quotes, but found `)`"
-  expect mistake_in(`field in ("Art" "Law")`) == "5:17: expected `,` or `)`, but found \"Law\""
+    == "3:7: expected `=`, `!=`, `in` or `not in` after the choice `field`, but found `<`"
+  expect mistake_in(`field = "law"`) == "3:9: \"law\" isn't among the choices declared for `field`"
+  expect mistake_in("field in ()") == "3:11: expected a choice in double quotes, but found `)`"
+  expect mistake_in(`field in ("Art" "Law")`) == "3:17: expected `,` or `)`, but found \"Law\""
   expect mistake_in("veteran = yes")
-    == "5:9: `veteran` is yes or no, so write `veteran` or `not veteran`"
+    == "3:9: `veteran` is yes or no, so write `veteran` or `not veteran`"
 }
 
 test "a mistake in a group has its place" {
-  expect mistake_in("") == "6:1: expected a condition, but found `}`"
-  expect mistake_in("veteran and or veteran") == "5:13: expected a condition, but found `or`"
+  expect mistake_in("") == "4:1: expected a condition, but found `}`"
+  expect mistake_in("veteran and or veteran") == "3:13: expected a condition, but found `or`"
   expect mistake_in("(veteran")
-    == "6:1: expected `and`, `or`, or a `)` to close the `(` on line 5, but found `}`"
+    == "4:1: expected `and`, `or`, or a `)` to close the `(` on line 3, but found `}`"
   expect mistake_in("veteran\nage > 1")
-    == "6:1: expected `and`, `or`, or a `}` to close the `\{` on line 4, but found `age`"
+    == "4:1: expected `and`, `or`, or a `}` to close the `\{` on line 2, but found `age`"
   expect mistake_in(each("veteran and veteran or veteran", "veteran or  veteran and veteran"))
-    == "5:21: `and` and `or` are mixed here; add parentheses to show which goes first"
+    == "3:21: `and` and `or` are mixed here; add parentheses to show which goes first"
 }
 
 test "a counted group's parts are conditions or groups, with or without `not`" {
@@ -84,58 +79,57 @@ test "a counted group's parts are conditions or groups, with or without `not`" {
 test "a comma straight after a number ends a part, unless a digit follows" {
   expect parsed("at least 1 of (age < 40,000, age = 1,age = -2,\n(age = 3),age = 4,(age = 5))")
     == "1 of(less 40000, equal 1, equal -2, equal 3, equal 4, equal 5)"
-  expect mistake_in("at least 1 of (age < 4,5, veteran)").starts_with("5:22: `4,5` isn't a number")
+  expect mistake_in("at least 1 of (age < 4,5, veteran)").starts_with("3:22: `4,5` isn't a number")
   expect mistake_in("at least 1 of (age < 40, 000)")
-    == "5:26: expected a condition, but found `000`"
+    == "3:26: expected a condition, but found `000`"
 }
 
 test "outside a counted group, a number with a comma after it is still malformed" {
   before = each("", "at least 1 of ((veteran), age = 1) and")
-  expect mistake_in("{before}\n(age < 40, 000)").starts_with("6:8: `40,` isn't a number")
+  expect mistake_in("{before}\n(age < 40, 000)").starts_with("4:8: `40,` isn't a number")
 }
 
 test "a count has to suit the number of parts" {
   parts = "of (veteran, veteran, veteran)"
   expect mistake_in("at {each("least 1", "least 3", "most 0", "most 2")} {parts}") == "no mistake"
   expect mistake_in("at least {each("0", "4", "-1", "1,000")} {parts}")
-    == "5:10: this list has 3 parts, so the count for `at least` has to be from 1 to 3"
+    == "3:10: this list has 3 parts, so the count for `at least` has to be from 1 to 3"
   expect mistake_in("at most {each("-1", "3")} {parts}")
-    == "5:9: this list has 3 parts, so the count for `at most` has to be from 0 to 2"
+    == "3:9: this list has 3 parts, so the count for `at most` has to be from 0 to 2"
 }
 
 test "a count has to be a whole number" {
   count = each("1.5", "2.0", "two", "2x", "2,", "\"2\"", "9999999999999", "")
   expect mistake_in("at least\n{count} of (veteran, veteran, veteran)".replace("\n ", "\n"))
-    .starts_with("6:1: ")
+    .starts_with("4:1: ")
 }
 
 test "a mistake in a counted group's list has its place" {
   word = each("and", "or")
   expect mistake_in("at least 1 of (veteran, age = 1 {word} veteran)").starts_with(
-    "5:33: `{word}` can't go in this list; write a comma between parts, or parentheses"
+    "3:33: `{word}` can't go in this list; write a comma between parts, or parentheses"
   )
   expect mistake_in("at least 1 of (veteran, {word} veteran)")
-    == "5:25: expected a condition, but found `{word}`"
-  expect mistake_in("at least 1 (veteran)") == "5:12: expected `of`, but found `(`"
-  expect mistake_in("at least 1 of veteran") == "5:15: expected `(`, but found `veteran`"
-  expect mistake_in("at least 1 of ()") == "5:16: expected a condition, but found `)`"
-  expect mistake_in("at least 1 of (veteran,)") == "5:24: expected a condition, but found `)`"
+    == "3:25: expected a condition, but found `{word}`"
+  expect mistake_in("at least 1 (veteran)") == "3:12: expected `of`, but found `(`"
+  expect mistake_in("at least 1 of veteran") == "3:15: expected `(`, but found `veteran`"
+  expect mistake_in("at least 1 of ()") == "3:16: expected a condition, but found `)`"
+  expect mistake_in("at least 1 of (veteran,)") == "3:24: expected a condition, but found `)`"
   expect mistake_in("at least 1 of (veteran veteran)")
-    == "5:24: expected `,`, or a `)` to close the `(` on line 5, but found `veteran`"
+    == "3:24: expected `,`, or a `)` to close the `(` on line 3, but found `veteran`"
 }
 
 test "a counted group's list is one level of nesting" {
   opening = each("at least 1 of (", "at most 0 of (")
   expect mistake_in(opening.repeat(200) + "veteran" + ")".repeat(200)) == "no mistake"
   expect mistake_in(opening.repeat(201) + "\nveteran" + ")".repeat(201))
-    == "6:1: this is inside more than 200 levels of `(` and `not`"
+    == "4:1: this is inside more than 200 levels of `(` and `not`"
 }
 
 test "facts can be named `at`, `least`, `most` and `of`" {
   facts = `fact at: yes "A", no "B" fact least "L": number fact most: yes "C", no "D"`
   rule = "at and at most 1 of (at, least > 0, most, of = 1, of = 2) and of = 3 and at"
-  file = parse("{facts} fact of \"O\": whole number award \"A\" \{ {rule} }")
-  expect outline(file.awards[0].rule)
+  expect parsed(rule, "{facts} fact of \"O\": whole number")
     == "all(yes, not(2 of(yes, more 0, yes, equal 1, equal 2)), equal 3, yes)"
 }
 
@@ -146,8 +140,8 @@ test "a file that's cut off inside a counted group is never accepted" {
 
 test "a file needs an award, and each award needs a title of its own" {
   expect mistake_in_file("") == "1:1: expected an `award`, but found the end of the file"
-  expect mistake_in("veteran } and") == "5:11: expected `fact` or `award`, but found `and`"
-  expect mistake_in(`veteran } award "A" { veteran`) == `5:17: "A" is already used on line 4`
+  expect mistake_in("veteran } and") == "3:11: expected `fact` or `award`, but found `and`"
+  expect mistake_in(`veteran } award "A" { veteran`) == `3:17: "A" is already used on line 2`
 }
 
 test "a file that's cut off inside an award is never accepted" {
@@ -158,9 +152,9 @@ test "a file that's cut off inside an award is never accepted" {
 test "nesting has a limit" {
   expect mistake_in("(".repeat(200) + "veteran" + ")".repeat(200)) == "no mistake"
   expect mistake_in("(".repeat(5000))
-    == "5:202: this is inside more than 200 levels of `(` and `not`"
+    == "3:202: this is inside more than 200 levels of `(` and `not`"
   expect mistake_in("not ".repeat(5000))
-    == "5:805: this is inside more than 200 levels of `(` and `not`"
+    == "3:805: this is inside more than 200 levels of `(` and `not`"
 }
 
 test "a mistake is pointed at, however deep in a rule it is" (seed: u64, position: u16) {
@@ -236,7 +230,7 @@ test "texts are told apart by how they look, and not by how they were typed" (se
     for second in looks {
       (a, b) = (disguised(edit rng, first), disguised(edit rng, second))
       for file in files_with(a, b) {
-        ending = if first == second { "is already used on line 6" } else { "no mistake" }
+        ending = if first == second { "is already used on line 4" } else { "no mistake" }
         expect mistake_in_file(file).ends_with(ending)
       }
     }
@@ -251,9 +245,8 @@ test "a condition names the choice that it looks like" (seed: u64) {
   var rng = random.new(seed)
   choices = looks.map(look => "\"{disguised(edit rng, look)}\"").join(", ")
   for at, look in looks {
-    award = "award \"A\" \{ f = \"{disguised(edit rng, look)}\" }"
-    expect outline(parse("fact f \"F\": one of {choices} {award}").awards[0].rule)
-      == "one_of([{at}])"
+    rule = "f = \"{disguised(edit rng, look)}\""
+    expect parsed(rule, "fact f \"F\": one of {choices}") == "one_of([{at}])"
   }
 }
 

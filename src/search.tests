@@ -1,14 +1,13 @@
 import ./model
-import ./parser
+import ./samples { Sample }
 
-fn anyone_qualifies(text: Str) -> Bool {
-  file = parser.parse(text)
-  var candidate = first_candidate(file.facts)
-  can_be_met(file.facts, checklist.of(file.awards[0].rule), edit candidate)
+fn anyone_qualifies(sample: Sample) -> Bool {
+  var candidate = first_candidate(sample.facts)
+  can_be_met(sample.facts, sample.item(), edit candidate)
 }
 
 fn allows(kind: Str, rule: Str) -> Bool {
-  anyone_qualifies("fact x \"X\": {kind}\naward \"A\" \{ {rule} }")
+  anyone_qualifies(samples.of(rule, "fact x \"X\": {kind}"))
 }
 
 test "only whole numbers have nothing between them" {
@@ -43,7 +42,7 @@ test "choices that have nothing to do with a clash aren't all tried" {
   }
 
   rule.add("(x = 1 or x = 2 or x = 3) and (x = 4 or x = 5 or x = 6)")
-  expect not anyone_qualifies("{facts} award \"A\" \{ {rule} }")
+  expect not anyone_qualifies(samples.of(rule, facts))
 }
 
 // Whether each of some facts can have a different number from 1 to `room`.
@@ -57,7 +56,7 @@ fn can_all_differ(count: Int, room: Int) -> Bool {
     }
   }
 
-  anyone_qualifies("{facts} award \"A\" \{ ({parts.join(") and (")}) }")
+  anyone_qualifies(samples.of("({parts.join(") and (")})", facts))
 }
 
 test "a clash is found even if it takes every group to see it" {
@@ -67,15 +66,15 @@ test "a clash is found even if it takes every group to see it" {
 
 test "the search agrees with trying everyone" (seed: u64) {
   for world in model.worlds(seed) {
-    expect anyone_qualifies(world.file())
+    expect anyone_qualifies(samples.parse(world.file()))
       == world.everyone.any(person => world.formula.admits(person))
   }
 }
 
 test "a counted group can be met if enough of its parts can be at once" {
-  file = parser.parse("fact x \"X\": number award \"A\" \{ x < 1 or x > 2 or x > 3 or x = 5 }")
-  :any(parts) = checklist.of(file.awards[0].rule) else panic("it's a list of alternatives")
+  sample = samples.of("x < 1 or x > 2 or x > 3 or x = 5", `fact x "X": number`)
+  :any(parts) = sample.item() else panic("it's a list of alternatives")
   count = each(0..=5)
-  var candidate = first_candidate(file.facts)
-  expect can_be_met(file.facts, :at_least(count, parts), edit candidate) == (count <= 3)
+  var candidate = first_candidate(sample.facts)
+  expect can_be_met(sample.facts, :at_least(count, parts), edit candidate) == (count <= 3)
 }

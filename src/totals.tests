@@ -1,13 +1,13 @@
 // Draws counted groups with far too many combinations to try, whose warnings follow from plain
 // arithmetic. A search that tries the combinations runs out of time.
 import random
-import ./parser
+import ./samples { award_line, rule_line }
 import ./warnings
 
-// Gives each warning's line and heading. The rule starts on line 2.
+// Gives each warning's line and heading.
 fn warnings_for(facts: [Text], rule: Str) -> List<(Int, Text)> {
-  file = parser.parse("{facts.join(" ")} award \"A\" \{\n{rule} }")
-  warnings.about(file.facts, file.awards[0])
+  sample = samples.of(rule, facts.join(" "))
+  warnings.about(sample.facts, sample.award)
     .map(warning => (warning.place.line, Text(warning.message.lines()[0])))
 }
 
@@ -54,10 +54,11 @@ test "a part of a rubric is impossible just if it loses more points than can be 
 
   var expected = List<(Int, Text)>()
   for at, point in points {
-    if point.lost > spare { expected.push((at + 2, impossible_part)) }
+    if point.lost > spare { expected.push((rule_line + at, impossible_part)) }
   }
 
-  expect warnings_for(facts, rule) == if spare < 0 { [(1, impossible_award)] } else { expected }
+  expect warnings_for(facts, rule)
+    == if spare < 0 { [(award_line, impossible_award)] } else { expected }
 }
 
 const open_to_all = `a requirement of "A" rules nobody out`
@@ -107,9 +108,10 @@ test "two counts over one list clash just if they cross, wherever they are" (see
   var rng = random.new(seed)
   Counts { facts, least, most, at_least, at_most } = draw_counts(edit rng)
   both = shuffled(edit rng, [at_least, at_most], " and ")
-  expect warnings_for(facts, both) == if least > most { [(1, impossible_award)] } else { [] }
+  expect warnings_for(facts, both)
+    == if least > most { [(award_line, impossible_award)] } else { [] }
   expect warnings_for(facts, shuffled(edit rng, [both, "pell"], " or "))
-    == if least > most { [(2, impossible_part)] } else { [] }
+    == if least > most { [(rule_line, impossible_part)] } else { [] }
 }
 
 fn tiers(edit rng: random.Rng, counts: Counts, upper: Text, lower: Text) -> Text {
@@ -122,7 +124,7 @@ test "two counts over one list let everyone in just if they leave no gap" (seed:
   var rng = random.new(seed)
   counts = draw_counts(edit rng)
   expected: List<(Int, Text)> = if counts.least <= counts.most + 1 {
-    [(2, open_to_all)]
+    [(rule_line, open_to_all)]
   } else {
     []
   }

@@ -1,10 +1,10 @@
 import ./model { Formula, World }
-import ./parser
+import ./samples { file_with }
 import ./unjoined
 
 fn warnings_in(text: Str) -> List<Warning> {
-  file = parser.parse(text)
-  about(file.facts, file.awards[0])
+  sample = samples.parse(text)
+  about(sample.facts, sample.award)
 }
 
 fn is_of_loophole(warning: Warning) -> Bool { warning.message.starts_with("a requirement of") }
@@ -14,7 +14,7 @@ fn contradictions_in(text: Str) -> List<Warning> {
 }
 
 fn message_for(kind: Str, rule: Str) -> Text {
-  warnings_in("fact x \"X\": {kind}\naward \"A\" \{\n{rule} }")[0].message
+  warnings_in(file_with(rule, "fact x \"X\": {kind}"))[0].message
 }
 
 test "a clash keeps its groups" {
@@ -43,7 +43,7 @@ test "a clash names the declaration that limits its fact" {
 test "groups that rule nobody out come last, even inside what's impossible" {
   impossible = "(x > 1 or x < 2) and (x > 3 or x < 4) and x < 0"
   rule = each("({impossible})", "({impossible}) or x = 1")
-  found = warnings_in("fact x \"X\": number from 0\naward \"A\" \{\n{rule} }")
+  found = warnings_in(file_with(rule, `fact x "X": number from 0`))
   expect found.map(is_of_loophole) == [false, true, true]
   expect found[1..].map(warning => warning.place.column) == [3, 24]
 }

@@ -1,18 +1,13 @@
 import ./model
 import ./parser
+import ./samples { declared_facts, file_with }
 import ./unjoined
 
-const declared_facts = """
-  fact gpa "Your GPA": number
-  fact field "Your field": one of "Art", "Law", "Film or TV", other
-  fact veteran: yes "You served", no "You didn't serve"
-  """
-
-fn printed(awards: Str) -> Text { checklists(parser.parse("{declared_facts}\n{awards}")) }
+fn printed(text: Str) -> Text { checklists(parser.parse(text)) }
 
 // Returns the sentences for a condition and for its negation.
 fn both_ways(condition: Str) -> List<Text> {
-  lines = printed("award \"A\" \{ {condition} or not {condition} }").lines()
+  lines = printed(file_with("{condition} or not {condition}")).lines()
   lines[3..].map(line => Text(line.trim_prefix("  [ ] ")))
 }
 
@@ -32,7 +27,7 @@ test "choices and yes-or-no facts read as sentences" {
 }
 
 fn only_box(rule: Str) -> Text {
-  text = printed("award \"A\" \{ {rule} }")
+  text = printed(file_with(rule))
   text.trim_prefix("A\n=\nYou are eligible if this is true:\n  [ ] ").trim_suffix("\n")
 }
 
@@ -53,7 +48,7 @@ test "each award has a title, and its groups are indented" {
     award "Café" \{ veteran }
     award "B" \{ not (gpa < 3 and (veteran or (gpa < 2 and field = "Art"))) }
     """
-  expect printed(awards) == """
+  expect printed("{declared_facts}\n{awards}") == """
     Café
     ====
     You are eligible if this is true:
@@ -74,7 +69,7 @@ test "each award has a title, and its groups are indented" {
 
 test "the printed words admit the same people as the file's text" (seed: u64) {
   for world in model.worlds(seed) {
-    checklist_text = checklists(parser.parse(world.file()))
+    checklist_text = printed(world.file())
     as_read = model.read_back(checklist_text.lines()[2..])
     for person in world.everyone {
       expect as_read.admits(person) == world.formula.admits(person)
@@ -83,7 +78,8 @@ test "the printed words admit the same people as the file's text" (seed: u64) {
 }
 
 test "a text is printed with its invisible characters, which some spellings need" {
-  expect printed("award \"دانش\u{200c}آموز\" \{ veteran }").starts_with("دانش\u{200c}آموز\n")
+  title = "دانش\u{200c}آموز"
+  expect printed("{declared_facts}\naward \"{title}\" \{ veteran }").starts_with("{title}\n")
 }
 
 // A printed line, with the boxes that are directly under it.
@@ -147,14 +143,14 @@ fn limits_on(under: [Outline], subject: Str, wanted: [Str]) -> List<PrintedLimit
 
 test "a checklist has just the ranges that joining its lines by hand would give" (seed: u64) {
   for world in model.worlds(seed) {
-    expect outline_of(checklists(parser.parse(world.file())))
+    expect outline_of(printed(world.file()))
       == joined_by_hand(outline_of(unjoined.checklists(world.file())))
   }
 }
 
 test "the worlds reach each kind of range" {
   drawn = List.filled_by(30, seed => model.worlds(u64(seed))).flat_map(batch => copy batch)
-  text = drawn.map(world => checklists(parser.parse(world.file()))).join("")
+  text = drawn.map(world => printed(world.file())).join("")
   expect text.contains(" is between ")
   for lower in [" is at least ", " is more than "] {
     for upper in [" but at most ", " but less than "] {
