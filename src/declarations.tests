@@ -1,3 +1,5 @@
+import ./samples { mistake_from }
+
 // Declares a fact by each line, which leaves out the word `fact`.
 fn declare(lines: [Text]) -> List<Fact> {
   var input = Reader(lines.join("\n")), declared = Declarations()
@@ -11,8 +13,7 @@ fn low_and_high(line: Text) -> (Int, Int) {
 }
 
 fn mistake_in(lines: [Text]) -> Text {
-  _ = declare(lines) catch e { return "{e.place.line}:{e.place.column}: {e.message}" }
-  "no mistake"
+  mistake_from(() => { _ = declare(lines) })
 }
 
 test "each kind of fact has its possible answers" {

@@ -48,6 +48,11 @@ pub fn worlds(seed: u64) -> List<World> {
   List.filled_by(35, at => draw_world(edit rng, may_count: at >= 20))
 }
 
+// These are the same in every run, for the tests that check what the worlds reach.
+pub fn worlds_of_first_seeds(seed_count: Size) -> List<World> {
+  List.filled_by(seed_count, seed => worlds(u64(seed))).flat_map(batch => copy batch)
+}
+
 fn draw_world(edit rng: random.Rng, may_count: Bool) -> World {
   var facts = List<Fact>()
   for _ in 0..1 + rng.below(max_facts) { facts.push(draw_fact(edit rng)) }
@@ -352,7 +357,7 @@ fn used(
 }
 
 test "the worlds reach the corners of the format" {
-  drawn = List.filled_by(10, seed => worlds(u64(seed))).flat_map(batch => copy batch)
+  drawn = worlds_of_first_seeds(10)
   facts = drawn.flat_map(world => copy world.facts)
   expect facts.any(fact => fact is :number(range) and not range.is_whole and range.to is not none)
   expect facts.any(fact => fact is :choice(_, false))

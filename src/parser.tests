@@ -2,7 +2,7 @@ import random
 import unicode
 import ./model
 import ./rules { Place }
-import ./samples { file_with }
+import ./samples { file_with, mistake_from }
 
 fn outline(rule: Rule) -> Text {
   match rule {
@@ -22,8 +22,7 @@ fn parsed(rule: Str, facts: Str = samples.declared_facts) -> Text {
 }
 
 fn mistake_in_file(text: Str) -> Text {
-  _ = parse(text) catch e { return "{e.place.line}:{e.place.column}: {e.message}" }
-  "no mistake"
+  mistake_from(() => { _ = parse(text) })
 }
 
 // The rule starts on line 3.

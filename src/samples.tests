@@ -2,6 +2,7 @@
 import ./checklist { Item }
 import ./parser
 import ./rules { Award, Fact }
+import ./tokens { Mistake }
 
 pub const declared_facts = """
   fact age "Your age": whole number from 1 to 4
@@ -35,4 +36,10 @@ pub fn Sample.item(self) -> Item { checklist.of(@award.rule) }
 // Gives the lines of the item's conditions, where the rule's first line is 1.
 pub fn lines_of(item: Item) -> List<Int> {
   item.conditions().map(condition => condition.place.line - rule_line + 1)
+}
+
+// Gives the line, the column and the message of the mistake that `attempt` fails with.
+pub fn mistake_from(attempt: fn() fails Mistake) -> Text {
+  attempt() catch e { return "{e.place.line}:{e.place.column}: {e.message}" }
+  "no mistake"
 }

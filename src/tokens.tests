@@ -1,8 +1,9 @@
+import ./samples { mistake_from }
+
 fn spelled(text: Str) -> Text { split(text).map(token => token.description()).join(" ") }
 
 fn mistake_in(file: [u8]) -> Text {
-  _ = split(decode(file)) catch e { return "{e.place.line}:{e.place.column}: {e.message}" }
-  "no mistake"
+  mistake_from(() => { _ = split(decode(file)) })
 }
 
 test "tokens need no spaces between them, and comments are skipped" {

@@ -244,21 +244,21 @@ test "a group's clash has the opposites of just the conditions that let everyone
 }
 
 test "the worlds reach awards with several groups that nobody fails" {
-  drawn = List.filled_by(10, seed => model.worlds(u64(seed))).flat_map(batch => copy batch)
+  drawn = model.worlds_of_first_seeds(10)
   expect drawn.any(world => {
     expected_loopholes(world).count(part => part.formula is :any(_) | :at_least(_, _)) > 1
   })
 }
 
 test "the worlds reach each way for everybody to meet a condition that's out of range" {
-  drawn = List.filled_by(30, seed => model.worlds(u64(seed))).flat_map(batch => copy batch)
+  drawn = model.worlds_of_first_seeds(30)
   parts = drawn.flat_map(expected_loopholes)
   symbol = each("<", "<=", "!=", ">=", ">")
   expect parts.any(part => part.formula is :compares(_, written, _, _) and written == symbol)
 }
 
 test "the worlds reach counted groups in each kind of warning" {
-  drawn = List.filled_by(30, seed => model.worlds(u64(seed))).flat_map(batch => copy batch)
+  drawn = model.worlds_of_first_seeds(30)
   messages = drawn.flat_map(world => warnings_in(world.file())).map(warning => warning.message)
   start = each("nobody can qualify", "one way to qualify", "a requirement of")
   expect messages.any(message => message.starts_with(start) and message.contains("At least 2 of"))

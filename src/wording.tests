@@ -149,7 +149,7 @@ test "a checklist has just the ranges that joining its lines by hand would give"
 }
 
 test "the worlds reach each kind of range" {
-  drawn = List.filled_by(30, seed => model.worlds(u64(seed))).flat_map(batch => copy batch)
+  drawn = model.worlds_of_first_seeds(30)
   text = drawn.map(world => printed(world.file())).join("")
   expect text.contains(" is between ")
   for lower in [" is at least ", " is more than "] {
