@@ -1,6 +1,7 @@
 #!/bin/sh
 # Runs the built program, $PROGRAM, on counted groups with far too many combinations to try.
 set -eu
+. "$(dirname "$0")/helpers.sh"
 
 # Prints $2 for each of the numbers in $1, with that number in place of each @, joined by $3.
 each() { for n in $1; do echo "$2" | sed "s/@/$n/g"; done | sed "1!s/^/${3-}/"; }
@@ -13,21 +14,14 @@ facts() {
 # Runs the rule in $3 for at most $1 seconds, with $2 pairs of facts.
 run() {
   { facts "$2"; echo "award \"A\" { $3 }"; } > rules
-  timeout "$1" "$PROGRAM" rules > out 2> err || { echo "exit code $? (124 is too slow)"; fail; }
-}
-
-fail() { grep -v '^fact' rules | tr '\n' ' ' | cut -c 1-2000; exit 1; }
-
-expect_count() {
-  count=$(grep -cF -- "$3" "$2" || true)
-  [ "$count" = "$1" ] || { echo "expected $1 lines with '$3' in $2, but got $count"; fail; }
+  run_within "$1"
 }
 
 forty=$(each "$(seq 40)" 'f@' ,)
 half="at least 20 of ($forty)"
 
 run 1 40 "$half"
-expect_count 40 out '[ ] Yes'
+expect_count 40 out '\[ ] Yes'
 expect_count 0 err 'warning'
 
 run 1 40 "$half and at most 20 of ($forty)"

@@ -1,6 +1,7 @@
 #!/bin/sh
 # Runs the built program, $PROGRAM, on files far larger than an office would write.
 set -eu
+. "$(dirname "$0")/helpers.sh"
 
 # Prints a line for each number from 1 to $1, with that number in place of each @ in $2.
 repeat() { seq "$1" | sed "s/.*/$(printf %s "$2" | tr @ '&')/"; }
@@ -13,15 +14,10 @@ run() {
   "$PROGRAM" rules > out 2> err
 }
 
-expect_count() {
-  count=$(grep -cF -- "$3" "$2" || true)
-  [ "$count" = "$1" ] || { echo "expected $1 lines with '$3' in $2, but got $count"; exit 1; }
-}
-
 # Two conditions clash among 10,000.
 { repeat 10000 'f@ > 3 and'; echo 'f2500 < 2'; } | run
-expect_count 10000 out '[ ] Fact'
-expect_count 1 out '[ ] Fact 2500 is more than 3 but less than 2'
+expect_count 10000 out '\[ ] Fact'
+expect_count 1 out '\[ ] Fact 2500 is more than 3 but less than 2'
 expect_count 1 err 'nobody can qualify'
 expect_count 2 err '- Fact'
 expect_count 2 err '- Fact 2500 '
@@ -38,7 +34,7 @@ expect_count 0 err 'nobody can qualify'
 
 # The nesting is as deep as it may be.
 { repeat 100 'f@ > 1 and (f@ > 2 or ('; echo 'f1 < 0'; repeat 100 '))'; } | run
-expect_count 201 out '[ ] Fact'
+expect_count 201 out '\[ ] Fact'
 expect_count 1 err 'another remains'
 
 choices() { echo "fact c \"Choice\": one of $(repeat "$1" '"c@",') $2"; }
@@ -92,11 +88,11 @@ expect_count 1 err 'Nobody can fail the group of 2 conditions'
 # Two overlapping lists of 1,000 get no warnings if they're written with `in`, as README.md advises.
 echo "c in ($(seq -f '"c%g"' -s , 1000)) and c in ($(seq -f '"c%g"' -s , 901 1900))" |
   run "$(choices 2000 other)"
-expect_count 2 out '[ ] Choice'
+expect_count 2 out '\[ ] Choice'
 expect_count 0 err 'warning'
 
 # Each of 10,000 facts has a range, whose limits are 10,000 lines apart.
 { repeat 10000 'f@ <= 9 and'; repeat 10000 'f@ >= 3 and'; echo 'f1 != 5'; } | run
-expect_count 10001 out '[ ] Fact'
+expect_count 10001 out '\[ ] Fact'
 expect_count 10000 out ' is between 3 and 9, inclusive'
 expect_count 0 err 'warning'

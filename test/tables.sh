@@ -2,12 +2,14 @@
 # Runs the built program, $PROGRAM, on long tables whose clash needs every row. Each takes a few
 # seconds, and would take minutes if every step of narrowing the clash went through the rows again.
 set -eu
+. "$(dirname "$0")/helpers.sh"
 
 counties=58
 row_count=$((counties * 8))
 choices=2000
 
 # Prints a row for each county and household size, which compares the income with its limit by $1.
+# The factor of 7919 keeps the limits from rising with the county's number.
 rows() {
   for county in $(seq $counties); do
     for size in $(seq 8); do
@@ -17,20 +19,12 @@ rows() {
   done
 }
 
-# Puts the lines on standard input in the order that $1 names. It scatters them alike in every run.
-arrange() {
-  awk '{ print NR, NR * 7919 % 10007, $0 }' | case $1 in
-    forward) cat ;;
-    backward) sort -rn ;;
-    scattered) sort -n -k 2 ;;
-  esac | cut -d ' ' -f 3-
-}
-
 # Makes a group of the lines on standard input, joined by $1.
-group() { echo '('; sed "1!s/^/$1 /"; echo ')'; }
+group() { echo '('; join_by "$1"; echo ')'; }
 
 # Expects the rule in $3 to be found impossible in time, by conditions on $2 lines. $1 names the case.
 expect_clash() {
+  case_name=$1
   cat > rules <<END
 fact county "County": one of $(seq -f '"c%g"' -s , $counties)
 fact size "Size": whole number from 1 to 8
@@ -38,10 +32,10 @@ fact income "Income": number from 0
 fact school "School": one of $(seq -f '"s%g"' -s , $choices)
 award "Table" { $3 }
 END
-  timeout 45 "$PROGRAM" rules > out 2> err || { echo "$1: exit code $? (124 is too slow)"; exit 1; }
-  grep -q 'nobody can qualify' err || { echo "$1: it wasn't found impossible"; exit 1; }
+  run_within 45
+  grep -q 'nobody can qualify' err || fail "it wasn't found impossible"
   count=$(grep -o '(line [0-9]*' err | sort -u | wc -l)
-  [ "$count" = "$2" ] || { echo "$1: expected the clash to cite $2 lines, but got $count"; exit 1; }
+  [ "$count" = "$2" ] || fail "expected the clash to cite $2 lines, but got $count"
 }
 
 for order in forward backward scattered; do

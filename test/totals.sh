@@ -2,16 +2,10 @@
 # Runs the built program, $PROGRAM, on counted groups that can only be judged in time by adding up
 # their parts. Each has five seconds, with its parts in each of three orders.
 set -eu
+. "$(dirname "$0")/helpers.sh"
 
-# Joins the lines on standard input by $1, in the order that $order names. It scatters them alike in
-# every run.
-joined() {
-  awk '{ print NR, NR * 7919 % 10007, $0 }' | case $order in
-    forward) cat ;;
-    backward) sort -rn ;;
-    scattered) sort -n -k 2 ;;
-  esac | cut -d ' ' -f 3- | sed "1!s/^/$1 /"
-}
+# Joins the lines on standard input by $1, in the order that $order names.
+joined() { arrange "$order" | join_by "$1"; }
 
 # Prints the part in $2 once for each of its $1 points.
 worth() { for _ in $(seq "$1"); do echo "$2"; done; }
@@ -43,11 +37,9 @@ tiers() {
 # Joins `at least $2` and `at most $4` of $1 courses by $3.
 counts() { pair "at least $2 of ($(courses "$1"))" "$3" "at most $4 of ($(courses "$1"))"; }
 
-fail() { echo "$name, $order: $1"; exit 1; }
-
 # Expects the rule in $3 to get $2 warnings, and a later award to get its own. $1 names the case.
 run() {
-  name=$1
+  case_name="$1, $order"
   {
     seq 12 | sed 's/.*/fact g& "Grade &": one of "A", "B", "C", "D", "F"/'
     seq 5 | sed 's/.*/fact s& "Score &": whole number from 0 to 100/'
@@ -57,20 +49,15 @@ run() {
     echo "award \"A\" { $3 }"
     echo 'award "Later" { g1 = "A" and g1 = "B" }'
   } > rules
-  timeout 5 "$PROGRAM" rules > out 2> err || fail "exit code $? (124 is too slow)"
-  expect_count "$2" 'warning: .* "A"'
-  expect_count 1 'warning: nobody can qualify for "Later"'
-}
-
-expect_count() {
-  count=$(grep -c -- "$2" err || true)
-  [ "$count" = "$1" ] || fail "expected $1 lines with '$2', but got $count"
+  run_within 5
+  expect_count "$2" err 'warning: .* "A"'
+  expect_count 1 err 'warning: nobody can qualify for "Later"'
 }
 
 # Expects each line of the rule that has $1 to be called an impossible alternative.
 expect_impossible() {
   for line in $(grep -n -- "$1" rules | grep -v ':fact' | cut -d : -f 1); do
-    expect_count 1 "^rules:$line:.* is impossible, but another remains"
+    expect_count 1 err "^rules:$line:.* is impossible, but another remains"
   done
 }
 
@@ -90,12 +77,12 @@ for order in forward backward scattered; do
 
     for slip in '40 8 and 5' '30 15 and 14' '40 20 and 19' '40 5 and 0' '40 40 and 24'; do
       run "counts $slip of $course" 1 "$(counts $slip)"
-      expect_count 1 'nobody can qualify for "A"'
+      expect_count 1 err 'nobody can qualify for "A"'
     done
 
     for slip in '30 15 or 14' '40 20 or 19' '40 1 or 8'; do
       run "counts $slip of $course" 1 "$(counts $slip)"
-      expect_count 1 'a requirement of "A" rules nobody out'
+      expect_count 1 err 'a requirement of "A" rules nobody out'
     done
   done
 done
