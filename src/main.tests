@@ -30,6 +30,29 @@ fn with_file(contents: [u8], scene: fn()) {
   })
 }
 
+// Runs the command on a file named `in` that has these contents.
+fn run_file(contents: [u8]) -> CommandResult {
+  var result = CommandResult {}
+  with_file(contents, () => { result = run_command("in") })
+  result
+}
+
+const student_facts = """
+  fact age "Your age": whole number from 0 to 120
+  fact gpa "Your GPA": number from 0 to 4.0
+  fact income "Your income": whole number from 0
+  fact sai "Your aid index": whole number from -1,500
+  fact field "Your field": one of "Art", "Law", other
+  fact veteran: yes "You are a veteran", no "You are not a veteran"
+  fact firstgen: yes "You are first-generation", no "You are not first-generation"
+  fact pell: yes "You have a Pell Grant", no "You have no Pell Grant"
+  fact rural: yes "You live in a rural area", no "You don't live in a rural area"
+
+  """
+
+// Runs the command on a file that has `student_facts`, and then these awards from line 10 on.
+fn run_awards(awards: Str) -> CommandResult { run_file(student_facts + awards) }
+
 test "the example is printed, from a file or from standard input" with scenarios {
   with_file(nursing, () => {
     expect run_command("in") == CommandResult { stdout: nursing_checklist }
@@ -39,9 +62,8 @@ test "the example is printed, from a file or from standard input" with scenarios
 }
 
 test "a file saved on Windows gives the same checklist" with scenarios {
-  with_file(concat(["\u{feff}", nursing.replace("\n", "\r\n")]), () => {
-    expect run_command("in") == CommandResult { stdout: nursing_checklist }
-  })
+  expect run_file(concat(["\u{feff}", nursing.replace("\n", "\r\n")]))
+    == CommandResult { stdout: nursing_checklist }
 }
 
 test "warnings go to standard error, and the checklists keep every condition" with scenarios {
@@ -77,16 +99,11 @@ test "warnings go to standard error, and the checklists keep every condition" wi
       Line 2 says that `gpa` is a number from 0 to 4.0.
 
     """
-  with_file(clashing, () => { expect run_command("in") == CommandResult { stdout, stderr } })
+  expect run_file(clashing) == CommandResult { stdout, stderr }
 }
 
 test "a contradiction under a `not` rules nobody out" with scenarios {
-  text = """
-    fact age "Your age": whole number from 0 to 120
-    fact gpa "Your GPA": number from 0 to 4.0
-    award "A" \{ gpa >= 3.0 and not (age < 18 and age > 65) }
-
-    """
+  awards = `award "A" { gpa >= 3.0 and not (age < 18 and age > 65) }`
   stdout = """
     A
     =
@@ -99,24 +116,19 @@ test "a contradiction under a `not` rules nobody out" with scenarios {
     """
   stderr = """
 
-    in:3:33: warning: a requirement of "A" rules nobody out
-      Nobody can fail the group of 2 conditions from line 3, column 33.
+    in:10:33: warning: a requirement of "A" rules nobody out
+      Nobody can fail the group of 2 conditions from line 10, column 33.
       No applicant can meet all of these:
-        - Your age is less than 18 (line 3, column 33)
-        - Your age is more than 65 (line 3, column 46)
+        - Your age is less than 18 (line 10, column 33)
+        - Your age is more than 65 (line 10, column 46)
       Line 1 says that `age` is a whole number from 0 to 120.
 
     """
-  with_file(text, () => { expect run_command("in") == CommandResult { stdout, stderr } })
+  expect run_awards(awards) == CommandResult { stdout, stderr }
 }
 
 test "a whole award can rule nobody out, by just some of its conditions" with scenarios {
-  text = """
-    fact age "Your age": whole number from 0 to 120
-    fact veteran: yes "You are a veteran", no "You are not a veteran"
-    award "A" \{ veteran or age <= 20 or age >= 21 }
-
-    """
+  awards = `award "A" { veteran or age <= 20 or age >= 21 }`
   stdout = """
     A
     =
@@ -128,15 +140,15 @@ test "a whole award can rule nobody out, by just some of its conditions" with sc
     """
   stderr = """
 
-    in:3:13: warning: a requirement of "A" rules nobody out
-      Nobody can fail the group of 3 conditions from line 3, column 13.
+    in:10:13: warning: a requirement of "A" rules nobody out
+      Nobody can fail the group of 3 conditions from line 10, column 13.
       No applicant can meet all of these:
-        - Your age is more than 20 (line 3, column 24)
-        - Your age is less than 21 (line 3, column 37)
+        - Your age is more than 20 (line 10, column 24)
+        - Your age is less than 21 (line 10, column 37)
       Line 1 says that `age` is a whole number from 0 to 120.
 
     """
-  with_file(text, () => { expect run_command("in") == CommandResult { stdout, stderr } })
+  expect run_awards(awards) == CommandResult { stdout, stderr }
 }
 
 test "`!=` one choice or `!=` another rules nobody out" with scenarios {
@@ -163,14 +175,11 @@ test "`!=` one choice or `!=` another rules nobody out" with scenarios {
       Line 1 says that `field` is always one of its listed choices.
 
     """
-  with_file(text, () => { expect run_command("in") == CommandResult { stdout, stderr } })
+  expect run_file(text) == CommandResult { stdout, stderr }
 }
 
 test "one condition can keep a nested group from ruling anyone out" with scenarios {
-  text = """
-    fact age "Your age": whole number from 0 to 120
-    fact gpa "Your GPA": number from 0 to 4.0
-    fact veteran: yes "You are a veteran", no "You are not a veteran"
+  awards = """
     award "A" \{
       age >= 25
       or (age >= 18 and (veteran or not gpa > 35))
@@ -191,24 +200,18 @@ test "one condition can keep a nested group from ruling anyone out" with scenari
     """
   stderr = """
 
-    in:6:22: warning: a requirement of "A" rules nobody out
-      Nobody can fail the group of 2 conditions from line 6, column 22.
+    in:12:22: warning: a requirement of "A" rules nobody out
+      Nobody can fail the group of 2 conditions from line 12, column 22.
       No applicant can meet this:
-        - Your GPA is more than 35 (line 6, column 37)
+        - Your GPA is more than 35 (line 12, column 37)
       Line 2 says that `gpa` is a number from 0 to 4.0.
 
     """
-  with_file(text, () => { expect run_command("in") == CommandResult { stdout, stderr } })
+  expect run_awards(awards) == CommandResult { stdout, stderr }
 }
 
 test "a group is judged alone, and a limit that's in range isn't judged" with scenarios {
-  text = """
-    fact age "Your age": whole number from 0 to 120
-    fact gpa "Your GPA": number from 0 to 4.0
-    fact veteran: yes "You are a veteran", no "You are not a veteran"
-    award "A" \{ age >= 18 and (age >= 16 or veteran) and gpa <= 4.0 }
-
-    """
+  awards = `award "A" { age >= 18 and (age >= 16 or veteran) and gpa <= 4.0 }`
   stdout = """
     A
     =
@@ -220,14 +223,12 @@ test "a group is judged alone, and a limit that's in range isn't judged" with sc
       [ ] Your GPA is at most 4.0
 
     """
-  with_file(text, () => { expect run_command("in") == CommandResult { stdout } })
+  expect run_awards(awards) == CommandResult { stdout }
 }
 
 test "a limit that's outside its fact's range rules nobody out" with scenarios {
   number = each("35", "3,500")
-  text = """
-    fact gpa "Your GPA": number from 0 to 4.0
-    fact pell: yes "You have a Pell Grant", no "You have no Pell Grant"
+  awards = """
     award "A" \{ pell and gpa <= {number} }
 
     """
@@ -241,23 +242,18 @@ test "a limit that's outside its fact's range rules nobody out" with scenarios {
     """
   stderr = """
 
-    in:3:22: warning: a requirement of "A" rules nobody out
-      Nobody can fail the condition at line 3, column 22.
+    in:10:22: warning: a requirement of "A" rules nobody out
+      Nobody can fail the condition at line 10, column 22.
       No applicant can meet this:
-        - Your GPA is more than {number} (line 3, column 22)
-      Line 1 says that `gpa` is a number from 0 to 4.0.
+        - Your GPA is more than {number} (line 10, column 22)
+      Line 2 says that `gpa` is a number from 0 to 4.0.
 
     """
-  with_file(text, () => { expect run_command("in") == CommandResult { stdout, stderr } })
+  expect run_awards(awards) == CommandResult { stdout, stderr }
 }
 
 test "a group with a gap between its alternatives gets no warning" with scenarios {
-  text = """
-    fact gpa "Your GPA": number from 0 to 4.0
-    fact field "Your field": one of "Art", "Law", other
-    award "A" \{ gpa <= 2.000 or gpa >= 3 or field = "Art" or field = "Law" }
-
-    """
+  awards = `award "A" { gpa <= 2.000 or gpa >= 3 or field = "Art" or field = "Law" }`
   stdout = """
     A
     =
@@ -268,19 +264,18 @@ test "a group with a gap between its alternatives gets no warning" with scenario
       [ ] Your field is "Law"
 
     """
-  with_file(text, () => { expect run_command("in") == CommandResult { stdout } })
+  expect run_awards(awards) == CommandResult { stdout }
 }
 
 test "a mistake in a later award is pointed at, and no checklist is printed" with scenarios {
-  with_file(concat([nursing, "award \"奖\" \{\tage >= }\n"]), () => {
-    stderr = """
-      in:14:20: error: expected a number, but found `}`
-        award "奖" \{ age >= }
-                            ^
+  stderr = """
+    in:14:20: error: expected a number, but found `}`
+      award "奖" \{ age >= }
+                          ^
 
-      """
-    expect run_command("in") == CommandResult { exit_code: 1, stderr }
-  })
+    """
+  expect run_file(concat([nursing, "award \"奖\" \{\tage >= }\n"]))
+    == CommandResult { exit_code: 1, stderr }
 }
 
 test "a point is refused for a whole-number fact, in a condition or a range" with scenarios {
@@ -289,24 +284,20 @@ test "a point is refused for a whole-number fact, in a condition or a range" wit
     ("{income}\naward \"A\" \{ income <= 40.000 }\n", "in:2:23: error: `40.000`"),
     ("{income} to 500.000\naward \"A\" \{ income <= 40,000 }\n", "in:1:51: error: `500.000`"),
   )
-  with_file(text, () => {
-    run = run_command("in")
-    expect run.exit_code == 1 and run.stdout.is_empty()
-    expect run.stderr.lines()[0]
-      == "{start} has a point; write a whole number with no point, and with commas for thousands"
-  })
+  run = run_file(text)
+  expect run.exit_code == 1 and run.stdout.is_empty()
+  expect run.stderr.lines()[0]
+    == "{start} has a point; write a whole number with no point, and with commas for thousands"
 }
 
 test "choices that differ only by a pasted apostrophe or dash are refused" with scenarios {
   (choices, place) = each((`"St. Mary's", "St. Mary’s"`, "1:49"), (`"K-12", "K–12"`, "1:43"))
   text =
     "fact school \"Your school\": one of {choices}, other\naward \"A\" \{ school = \"K-12\" }\n"
-  with_file(text, () => {
-    result = run_command("in")
-    expect result.exit_code == 1 and result.stdout == ""
-    expect result.stderr.starts_with("in:{place}: error:")
-    expect result.stderr.contains("is already used on line 1")
-  })
+  result = run_file(text)
+  expect result.exit_code == 1 and result.stdout == ""
+  expect result.stderr.starts_with("in:{place}: error:")
+  expect result.stderr.contains("is already used on line 1")
 }
 
 test "a condition may use either form, and the choice is printed as declared" with scenarios {
@@ -331,14 +322,12 @@ test "a condition may use either form, and the choice is printed as declared" wi
         - Your school is not "St. Mary's K–12" (line 2, column 44)
 
     """
-  with_file(text, () => { expect run_command("in") == CommandResult { stdout, stderr } })
+  expect run_file(text) == CommandResult { stdout, stderr }
 }
 
 test "a mistake in a very long line still has its place" with scenarios {
-  with_file(" ".repeat(200) + "$", () => {
-    expect run_command("in")
-      == CommandResult { exit_code: 1, stderr: "in:1:201: error: unexpected `$`\n" }
-  })
+  expect run_file(" ".repeat(200) + "$")
+    == CommandResult { exit_code: 1, stderr: "in:1:201: error: unexpected `$`\n" }
 }
 
 test "a second file is refused, and isn't silently left out" with scenarios {
@@ -354,16 +343,12 @@ test "a damaged file gets a checklist or an error, and never both" (position: u1
   var damaged = copy nursing
   at = Int(position) % damaged.size
   if new_byte is some(byte) { damaged[at] = byte } else { damaged.truncate(at) }
-  with_file(damaged, () => {
-    run = run_command("in")
-    if run.stdout.is_empty() {
-      expect run.exit_code == 1
-        and run.stderr.starts_with("in:")
-        and run.stderr.contains(": error: ")
-    } else {
-      expect run.exit_code == 0 and not run.stderr.contains(": error: ")
-    }
-  })
+  run = run_file(damaged)
+  if run.stdout.is_empty() {
+    expect run.exit_code == 1 and run.stderr.starts_with("in:") and run.stderr.contains(": error: ")
+  } else {
+    expect run.exit_code == 0 and not run.stderr.contains(": error: ")
+  }
 }
 
 test "an empty file, a missing file and --help" with scenarios {
@@ -384,16 +369,6 @@ test "a reader that goes away ends the tool with 3" with scenarios {
   })
 }
 
-// An award after these is on line 6.
-const student_facts = """
-  fact age "Your age": whole number from 0 to 120
-  fact income "Your income": whole number from 0
-  fact firstgen: yes "You are first-generation", no "You are not first-generation"
-  fact pell: yes "You have a Pell Grant", no "You have no Pell Grant"
-  fact rural: yes "You live in a rural area", no "You don't live in a rural area"
-
-  """
-
 test "a counted group has a box for each of its parts" with scenarios {
   awards = """
     award "A" \{ age >= 17 and at least 2 of (firstgen, age >= 25, income <= 40,000, (pell or rural)) }
@@ -413,7 +388,7 @@ test "a counted group has a box for each of its parts" with scenarios {
               [ ] You live in a rural area
 
     """
-  with_file(student_facts + awards, () => { expect run_command("in") == CommandResult { stdout } })
+  expect run_awards(awards) == CommandResult { stdout }
 }
 
 test "a counted group is turned around so that every tick helps" with scenarios {
@@ -452,7 +427,7 @@ test "a counted group is turned around so that every tick helps" with scenarios 
       [ ] You live in a rural area
 
     """
-  with_file(student_facts + awards, () => { expect run_command("in") == CommandResult { stdout } })
+  expect run_awards(awards) == CommandResult { stdout }
 }
 
 test "a counted group that needs one part or all of them is merged" with scenarios {
@@ -473,31 +448,26 @@ test "a counted group that needs one part or all of them is merged" with scenari
           [ ] You are first-generation
 
     """
-  with_file(student_facts + awards, () => { expect run_command("in") == CommandResult { stdout } })
+  expect run_awards(awards) == CommandResult { stdout }
 }
 
 test "a bad count or a bare `and` is pointed at, and no checklist is printed" with scenarios {
   (awards, start) = each(
     (
       "award \"A\" \{ pell }\naward \"B\" \{ at most 3 of (firstgen, pell, rural) }\n",
-      "in:7:21: error: this list has 3 parts",
+      "in:11:21: error: this list has 3 parts",
     ),
     (
       "award \"A\" \{ at least 2 of (firstgen, pell and rural) }\n",
-      "in:6:43: error: `and` can't go",
+      "in:10:43: error: `and` can't go",
     ),
   )
-  with_file(student_facts + awards, () => {
-    run = run_command("in")
-    expect run.exit_code == 1 and run.stdout.is_empty() and run.stderr.starts_with(start)
-  })
+  run = run_awards(awards)
+  expect run.exit_code == 1 and run.stdout.is_empty() and run.stderr.starts_with(start)
 }
 
 test "a clash has just the parts of a counted group that it needs" with scenarios {
-  awards = """
-    award "A" \{ not pell and not rural and at least 2 of (firstgen, pell, rural) }
-
-    """
+  awards = `award "A" { not pell and not rural and at least 2 of (firstgen, pell, rural) }`
   stdout = """
     A
     =
@@ -512,25 +482,20 @@ test "a clash has just the parts of a counted group that it needs" with scenario
     """
   stderr = """
 
-    in:6:1: warning: nobody can qualify for "A"
+    in:10:1: warning: nobody can qualify for "A"
       No applicant can meet all of these:
-        - You have no Pell Grant (line 6, column 17)
-        - You don't live in a rural area (line 6, column 30)
+        - You have no Pell Grant (line 10, column 17)
+        - You don't live in a rural area (line 10, column 30)
         - At least one of these is true:
-          - You have a Pell Grant (line 6, column 65)
-          - You live in a rural area (line 6, column 71)
+          - You have a Pell Grant (line 10, column 65)
+          - You live in a rural area (line 10, column 71)
 
     """
-  with_file(student_facts + awards, () => {
-    expect run_command("in") == CommandResult { stdout, stderr }
-  })
+  expect run_awards(awards) == CommandResult { stdout, stderr }
 }
 
 test "a part that can't be met along with enough others gets a warning" with scenarios {
-  awards = """
-    award "A" \{ at least 2 of (age < 18, age > 21, age > 25) }
-
-    """
+  awards = `award "A" { at least 2 of (age < 18, age > 21, age > 25) }`
   stdout = """
     A
     =
@@ -542,26 +507,21 @@ test "a part that can't be met along with enough others gets a warning" with sce
     """
   stderr = """
 
-    in:6:28: warning: one way to qualify for "A" is impossible, but another remains
-      The impossible alternative is the condition at line 6, column 28.
+    in:10:28: warning: one way to qualify for "A" is impossible, but another remains
+      The impossible alternative is the condition at line 10, column 28.
       No applicant can meet all of these:
         - At least one of these is true:
-          - Your age is more than 21 (line 6, column 38)
-          - Your age is more than 25 (line 6, column 48)
-        - Your age is less than 18 (line 6, column 28)
+          - Your age is more than 21 (line 10, column 38)
+          - Your age is more than 25 (line 10, column 48)
+        - Your age is less than 18 (line 10, column 28)
       Line 1 says that `age` is a whole number from 0 to 120.
 
     """
-  with_file(student_facts + awards, () => {
-    expect run_command("in") == CommandResult { stdout, stderr }
-  })
+  expect run_awards(awards) == CommandResult { stdout, stderr }
 }
 
 test "a counted group that nobody can fail rules nobody out" with scenarios {
-  awards = """
-    award "A" \{ pell and at most 1 of (age < 18, age = 21, age > 65) }
-
-    """
+  awards = `award "A" { pell and at most 1 of (age < 18, age = 21, age > 65) }`
   stdout = """
     A
     =
@@ -575,35 +535,21 @@ test "a counted group that nobody can fail rules nobody out" with scenarios {
     """
   stderr = """
 
-    in:6:36: warning: a requirement of "A" rules nobody out
-      Nobody can fail the group of 3 conditions from line 6, column 36.
+    in:10:36: warning: a requirement of "A" rules nobody out
+      Nobody can fail the group of 3 conditions from line 10, column 36.
       No applicant can meet this:
         - At least 2 of these are true:
-          - Your age is less than 18 (line 6, column 36)
-          - Your age is exactly 21 (line 6, column 46)
-          - Your age is more than 65 (line 6, column 56)
+          - Your age is less than 18 (line 10, column 36)
+          - Your age is exactly 21 (line 10, column 46)
+          - Your age is more than 65 (line 10, column 56)
       Line 1 says that `age` is a whole number from 0 to 120.
 
     """
-  with_file(student_facts + awards, () => {
-    expect run_command("in") == CommandResult { stdout, stderr }
-  })
+  expect run_awards(awards) == CommandResult { stdout, stderr }
 }
 
-// An award after these is on line 5.
-const band_facts = """
-  fact age "Your age": whole number from 0 to 120
-  fact gpa "Your GPA": number from 0 to 4.0
-  fact sai "Your aid index": whole number from -1,500
-  fact pell: yes "You have a Pell Grant", no "You have no Pell Grant"
-
-  """
-
 test "a range takes one box, where the earlier of its limits was" with scenarios {
-  awards = """
-    award "A" \{ age <= 24 and pell and age >= 18 and gpa >= 3.0 and sai <= 5,000 }
-
-    """
+  awards = `award "A" { age <= 24 and pell and age >= 18 and gpa >= 3.0 and sai <= 5,000 }`
   stdout = """
     A
     =
@@ -614,7 +560,7 @@ test "a range takes one box, where the earlier of its limits was" with scenarios
       [ ] Your aid index is at most 5,000
 
     """
-  with_file(band_facts + awards, () => { expect run_command("in") == CommandResult { stdout } })
+  expect run_awards(awards) == CommandResult { stdout }
 }
 
 test "a range that leaves out an end keeps each end's words" with scenarios {
@@ -636,7 +582,7 @@ test "a range that leaves out an end keeps each end's words" with scenarios {
       [ ] Your age is more than 17 but less than 25
 
     """
-  with_file(band_facts + awards, () => { expect run_command("in") == CommandResult { stdout } })
+  expect run_awards(awards) == CommandResult { stdout }
 }
 
 test "limits are joined after they're turned around and their groups are merged" with scenarios {
@@ -659,7 +605,7 @@ test "limits are joined after they're turned around and their groups are merged"
       [ ] You have a Pell Grant
 
     """
-  with_file(band_facts + awards, () => { expect run_command("in") == CommandResult { stdout } })
+  expect run_awards(awards) == CommandResult { stdout }
 }
 
 test "a range replaces its group, but doesn't reach into another" with scenarios {
@@ -684,7 +630,7 @@ test "a range replaces its group, but doesn't reach into another" with scenarios
           [ ] Your age is at most 24
 
     """
-  with_file(band_facts + awards, () => { expect run_command("in") == CommandResult { stdout } })
+  expect run_awards(awards) == CommandResult { stdout }
 }
 
 test "a second lower limit stops a join, and `!=` doesn't" with scenarios {
@@ -703,14 +649,11 @@ test "a second lower limit stops a join, and `!=` doesn't" with scenarios {
       [ ] Your GPA is at most 3.5
 
     """
-  with_file(band_facts + awards, () => { expect run_command("in") == CommandResult { stdout } })
+  expect run_awards(awards) == CommandResult { stdout }
 }
 
 test "a warning lists a range's limit by itself" with scenarios {
-  awards = """
-    award "A" \{ age >= 18 and age <= 24 and (pell or age > 30) }
-
-    """
+  awards = `award "A" { age >= 18 and age <= 24 and (pell or age > 30) }`
   stdout = """
     A
     =
@@ -723,17 +666,15 @@ test "a warning lists a range's limit by itself" with scenarios {
     """
   stderr = """
 
-    in:5:50: warning: one way to qualify for "A" is impossible, but another remains
-      The impossible alternative is the condition at line 5, column 50.
+    in:10:50: warning: one way to qualify for "A" is impossible, but another remains
+      The impossible alternative is the condition at line 10, column 50.
       No applicant can meet all of these:
-        - Your age is at most 24 (line 5, column 27)
-        - Your age is more than 30 (line 5, column 50)
+        - Your age is at most 24 (line 10, column 27)
+        - Your age is more than 30 (line 10, column 50)
       Line 1 says that `age` is a whole number from 0 to 120.
 
     """
-  with_file(band_facts + awards, () => {
-    expect run_command("in") == CommandResult { stdout, stderr }
-  })
+  expect run_awards(awards) == CommandResult { stdout, stderr }
 }
 
 test "alternatives aren't joined, and a backward range never says `between`" with scenarios {
@@ -755,9 +696,7 @@ test "alternatives aren't joined, and a backward range never says `between`" wit
       [ ] Your GPA is at least 3.8 but at most 3.5
 
     """
-  with_file(band_facts + awards, () => {
-    result = run_command("in")
-    expect result.exit_code == 0 and result.stdout == stdout
-    expect result.stderr.contains("in:6:1: warning: nobody can qualify for \"B\"")
-  })
+  result = run_awards(awards)
+  expect result.exit_code == 0 and result.stdout == stdout
+  expect result.stderr.contains("in:11:1: warning: nobody can qualify for \"B\"")
 }
