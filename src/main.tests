@@ -104,6 +104,29 @@ test "a file saved on Windows gives the same checklist" with scenarios {
     == CommandResult { stdout: nursing_checklist }
 }
 
+test "a file saved on Windows can come from standard input, with its comments" with scenarios {
+  text = """
+    \u{feff}# Saved on Windows.
+    fact field "Your field": one of "Art", "Law", "Film or TV", other
+    fact pell: yes "You have a Pell Grant", no "You have no Pell Grant"
+    award "Café  Prize" \{
+      not (field in ("Law", "Film or TV", "Art") and not pell)  # and pell
+    }
+
+    """
+  stdout = """
+    Café Prize
+    ==========
+    You are eligible if at least one of these is true:
+      [ ] Your field is neither "Law", "Film or TV" nor "Art"
+      [ ] You have a Pell Grant
+
+    """
+  with_file("", () => {
+    expect run_command("", input: text.replace("\n", "\r\n")) == CommandResult { stdout }
+  })
+}
+
 test "a second file is refused, and isn't silently left out" with scenarios {
   with_file(nursing, () => {
     run = run_command("in in")

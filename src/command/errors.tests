@@ -60,6 +60,23 @@ test "a bad count or a bare `and` is pointed at, and no checklist is printed" wi
   expect run.exit_code == 1 and run.stdout.is_empty() and run.stderr.starts_with(start)
 }
 
+test "`and` mixed with `or` is pointed at, and no checklist is printed" with scenarios {
+  awards = """
+    award "A" \{ pell }
+    award "B" \{ pell and age >= 18 or age >= 65 }
+
+    """
+  run = run_awards(awards)
+  expect run.exit_code == 1 and run.stdout.is_empty()
+  expect run.stderr.starts_with("in:11:32: error: `and` and `or` are mixed here")
+}
+
+test "a comma after a number is refused once a counted group's list has ended" with scenarios {
+  run = run_awards(`award "A" { at least 1 of (income <= 40,000, pell) and income >= 1, 000 }`)
+  expect run.exit_code == 1 and run.stdout.is_empty()
+  expect run.stderr.starts_with("in:10:66: error: `1,` isn't a number")
+}
+
 // Changes one byte of the example, or cuts it off there.
 test "a damaged file gets a checklist or an error, and never both" (position: u16, new_byte: u8?)
     with scenarios {

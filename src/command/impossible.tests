@@ -2,6 +2,62 @@
 import server/scenarios { CommandResult }
 import /src/main { run_awards, run_file }
 
+test "there's room between two decimals, but not between two whole numbers" with scenarios {
+  awards = """
+    award "A" \{ gpa > 3 and gpa < 3.000001 }
+    award "B" \{ age > 17 and age < 18 }
+
+    """
+  stdout = """
+    A
+    =
+    You are eligible if this is true:
+      [ ] Your GPA is more than 3 but less than 3.000001
+
+    B
+    =
+    You are eligible if this is true:
+      [ ] Your age is more than 17 but less than 18
+
+    """
+  stderr = """
+
+    in:11:1: warning: nobody can qualify for "B"
+      No applicant can meet all of these:
+        - Your age is more than 17 (line 11, column 13)
+        - Your age is less than 18 (line 11, column 26)
+      Line 1 says that `age` is a whole number from 0 to 120.
+
+    """
+  expect run_awards(awards) == CommandResult { stdout, stderr }
+}
+
+test "an impossible alternative is named whole, and its clash has just what it needs"
+    with scenarios {
+  awards = `award "A" { pell or (age >= 25 and gpa >= 3.0 and age < 21) }`
+  stdout = """
+    A
+    =
+    You are eligible if at least one of these is true:
+      [ ] You have a Pell Grant
+      [ ] All of these are true:
+          [ ] Your age is at least 25 but less than 21
+          [ ] Your GPA is at least 3.0
+
+    """
+  stderr = """
+
+    in:10:22: warning: one way to qualify for "A" is impossible, but another remains
+      The impossible alternative is the 3 conditions from line 10, column 22.
+      No applicant can meet all of these:
+        - Your age is at least 25 (line 10, column 22)
+        - Your age is less than 21 (line 10, column 51)
+      Line 1 says that `age` is a whole number from 0 to 120.
+
+    """
+  expect run_awards(awards) == CommandResult { stdout, stderr }
+}
+
 test "a condition may use either form, and the choice is printed as declared" with scenarios {
   text = """
     fact school "Your school": one of "St. Mary's K–12", other
@@ -104,4 +160,42 @@ test "a part that can't be met along with enough others gets a warning" with sce
 
     """
   expect run_awards(awards) == CommandResult { stdout, stderr }
+}
+
+test "two counts clash over a list of 20 groups, with one list written backward" with scenarios {
+  var facts = "", parts = List<Text>(), boxes = List<Text>(), opposite_boxes = List<Text>()
+  for n in 1..=20 {
+    (passed, not_passed) = ("You passed course {n}", "You did not pass course {n}")
+    (waived, not_waived) = ("Course {n} was waived", "Course {n} was not waived")
+    facts.add("fact c{n}: yes \"{passed}\", no \"{not_passed}\"\n")
+    facts.add("fact w{n}: yes \"{waived}\", no \"{not_waived}\"\n")
+    parts.push("(c{n} or w{n})")
+    boxes.push(inner_group("At least one of these is true:", passed, waived))
+    opposite_boxes.push(inner_group("All of these are true:", not_passed, not_waived))
+  }
+
+  text = """
+    {facts}award "A" \{
+      at least 11 of ({parts.join(", ")})
+      and at most 10 of ({parts.reversed().join(", ")})
+    }
+
+    """
+  stdout = """
+    A
+    =
+    You are eligible if all of these are true:
+      [ ] At least 11 of these are true:
+    {boxes.join("\n")}
+      [ ] At least 10 of these are true:
+    {opposite_boxes.reversed().join("\n")}
+
+    """
+  run = run_file(text)
+  expect run.exit_code == 0 and run.stdout == stdout
+  expect run.stderr.starts_with("\nin:41:1: warning: nobody can qualify for \"A\"\n")
+}
+
+fn inner_group(heading: Str, first: Str, second: Str) -> Text {
+  "      [ ] {heading}\n          [ ] {first}\n          [ ] {second}"
 }

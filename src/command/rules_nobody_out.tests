@@ -167,6 +167,27 @@ test "a limit that's outside its fact's range rules nobody out" with scenarios {
   expect run_awards(awards) == CommandResult { stdout, stderr }
 }
 
+test "a limit just past its fact's range gets the warning, even in a range's box" with scenarios {
+  awards = `award "A" { age >= 18 and age < 121 }`
+  stdout = """
+    A
+    =
+    You are eligible if this is true:
+      [ ] Your age is at least 18 but less than 121
+
+    """
+  stderr = """
+
+    in:10:27: warning: a requirement of "A" rules nobody out
+      Nobody can fail the condition at line 10, column 27.
+      No applicant can meet this:
+        - Your age is at least 121 (line 10, column 27)
+      Line 1 says that `age` is a whole number from 0 to 120.
+
+    """
+  expect run_awards(awards) == CommandResult { stdout, stderr }
+}
+
 test "a counted group that nobody can fail rules nobody out" with scenarios {
   awards = `award "A" { pell and at most 1 of (age < 18, age = 21, age > 65) }`
   stdout = """
