@@ -35,6 +35,12 @@ test "a point is refused for a whole-number fact, in a condition or a range" wit
     == "{start} has a point; write a whole number with no point, and with commas for thousands"
 }
 
+test "someone who copies the example has `60.000` refused as an income" with scenarios {
+  run = run_file(nursing.replace("60,000", "60.000"))
+  expect run.exit_code == 1 and run.stdout.is_empty()
+  expect run.stderr.starts_with("in:12:21: error: `60.000` has a point")
+}
+
 test "choices that differ only by a pasted apostrophe or dash are refused" with scenarios {
   (choices, place) = each((`"St. Mary's", "St. Mary’s"`, "1:49"), (`"K-12", "K–12"`, "1:43"))
   text =
