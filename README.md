@@ -1,10 +1,16 @@
 # eligibility
 
-Reads a file of scholarship rules, prints each award as a checklist that students can read, and warns
-of conditions that nobody could meet, and of "at least" groups and mistyped limits that nobody could fail.
+This command is for the staff of a financial aid office who keep scholarship rules in text files. It
+reads such a file, and prints each award as a checklist that students can read. It also warns the staff
+of conditions that nobody could meet, and of requirements that nobody could fail, since either is
+usually a slip.
 
-    stet build                          # builds tmp/main
-    tmp/main examples/nursing.rules     # with no file, it reads standard input
+## Running it
+
+From the top of this project, build the command, and then give it a file of rules:
+
+    stet build
+    tmp/main examples/nursing.rules
 
 That file says:
 
@@ -22,7 +28,7 @@ That file says:
       and not (income > 60,000 and age < 24)
     }
 
-and its checklist is:
+The command prints this checklist:
 
     Prairie Health Scholarship
     ==========================
@@ -38,15 +44,60 @@ and its checklist is:
           [ ] Your family's yearly income in dollars is at most 60,000
           [ ] Your age is at least 24
 
-Checklists go to standard output, and warnings and errors to standard error, so you can redirect the
-checklists to a file for students.
+With no file, it reads standard input. Checklists go to standard output, and warnings and errors to
+standard error, so you can redirect the checklists to a file for students. Read the warnings before you
+hand that out, since a checklist keeps every condition, even one that nobody can meet. To see some
+warnings, run `tmp/main examples/clashing.rules`.
 
 | Exit code | Meaning |
 |-|-|
-| 0 | The checklists were printed, and so were any warnings. |
+| 0 | The checklists were printed, and so were any warnings, even that an award is impossible. |
 | 1 | The file is malformed. The error points at a mistake, and no checklist is printed. |
 | 2 | The command line is wrong, or the file can't be read. |
 | 3 | The checklists or the warnings couldn't all be written. |
+
+## What's proved, in short
+
+These are proved for every rule, as the parser read it:
+
+- A checklist's conditions and groups admit exactly the same applicants as the rule, however it's nested
+  or negated.
+- An award is found impossible exactly when no possible applicant qualifies, so one impossible alternative
+  never condemns an award that has another way to qualify.
+- Conditions are found to clash only if no possible applicant could meet them.
+- A requirement is found to rule nobody out only if no possible applicant could fail it.
+
+It's also proved that no checklist is printed unless the parser has accepted the whole file.
+
+It's only tested that the parser reads your file rightly and refuses a malformed one, that the printed
+words say what was worked out, and that the command is quick and doesn't crash.
+[The full list](#whats-proved-and-whats-tested) comes after the reference on
+[the file format](#the-file-format), [ranges](#ranges) and [warnings](#warnings).
+
+## What's still slow
+
+An award with hundreds of conditions usually takes under a second. The checklists are printed first, and
+then the search for warnings runs for as long as it needs, an award at a time. If you stop it, you miss
+the warnings for that award and the later ones. An office might write these shapes, and find them slow:
+
+- **Three or more counts that only clash all together,** such as `at least 15 of` 28 facts and
+  `at most 7 of` each half. That takes several seconds, and 40 facts take far too long.
+- **An exact total that the points can't make,** such as 17 when each fact earns 2. That takes about a
+  minute for 20 facts, and far too long for 40.
+- **Two counts over one list of nested or counted groups, if one needs just one part or all of them,**
+  such as `at least 2 of` and `at most 0 of`. That takes about 10 seconds for 22 parts like
+  `((a or b) and c)`, or for 14 like `at least 2 of (a, b, c)`, and far too long for 40.
+- **A very large rubric with many impossible parts.** Points for 12 courses take about a second at most,
+  but 40 courses with 40 impossible parts take about 10 seconds.
+- **Two long `or` lists that are both required, and have few values in common.** Lists of 1,000 numbers
+  take minutes, since nearly every number gets a long warning. Write such a list as a choice with `in`.
+
+Far larger rules can take from half a minute to much longer: tables with thousands of rows, lists with tens
+of thousands of parts, a clash through 200 nested counted groups, or a logic puzzle with over a hundred
+interlocking groups.
+
+**An `and` of 100,000 different facts crashes.** The command prints the checklists, and after a minute or
+two it stops with "The recursion is too deep" and exit code 101. An `and` of 70,000 finishes.
 
 ## The file format
 
@@ -87,6 +138,8 @@ An award is `award "Title" { conditions }`.
 | a number | its name, one of `<` `<=` `=` `!=` `>=` `>`, and a number, as in `age >= 18` |
 | a choice | `field = "Art"`, `field != "Art"`, `field in ("Art", "Law")` or `field not in ("Art", "Law")` |
 | yes or no | just its name, as in `veteran` |
+
+A fact can't be compared with another fact.
 
 Join conditions with `and` or with `or`, and group them in parentheses. To mix the two you have to
 use parentheses: `a and b or c` is an error. `not` applies to the one condition or group after it.
@@ -164,6 +217,8 @@ Nobody meets the last one, so it doesn't say "between 3.8 and 3.5", which a stud
         - Your grade average is at most 3.5 (line 11, column 24)
       Line 2 says that `gpa` is a number from 0 to 4.0.
 
+As the first shows, an alternative gets a warning even if it only clashes with conditions outside it.
+
 A warning words each condition as the checklist does, so one that's under a `not` is turned around,
 like `gpa > 3.5` above. A range's two limits stay separate, each with its own line and column. A warning
 lists only conditions that the clash needs, so run the command again after mending one, in case it hid
@@ -192,8 +247,8 @@ range, as when `gpa <= 35` is typed for 3.5:
         - Your GPA is more than 35 (line 3, column 22)
       Line 1 says that `gpa` is a number from 0 to 4.0.
 
-It gets it even in a range or an impossible award, but not inside a group that gets this warning.
-`gpa <= 4.0` gets none.
+It gets it even in a range or an impossible award, but `gpa <= 4.0` gets none. Nothing inside a group that
+gets this warning gets it too. Warnings of this kind follow their award's others, in the file's order.
 
 All three kinds cover counted groups. One that nobody can fail rules nobody out. Each part is an
 alternative, which is impossible if nobody can meet it along with enough of the other parts and
@@ -210,29 +265,6 @@ whatever else is required. So `at least 2 of (age < 18, age > 21, age > 25)` get
 
 In a clash, a group's number drops by one for each part that's left out or listed separately, so the
 clash is true as it reads.
-
-The search for clashes is exact and always ends, but has no time limit. The checklists are printed
-before it starts. It adds up the most that each fact can earn in a counted group, or in two of them
-together. That settles points and pairs of counts quickly, but the table shows what's still slow.
-
-| Rule | Time |
-|-|-|
-| Hundreds of nested conditions | usually under a second |
-| A plain list of 10,000 conditions, or a clash of 2,000 on one fact | about a second |
-| Two tables of 500 rows that contradict each other | a few seconds, or a minute for 2,000 rows |
-| An `or` list of a fact's 10,000 lowest answers, in falling order | two seconds, or 40 for 50,000 |
-| A table of 1,000 rows that lets everyone in | a few seconds, or half a minute for 4,000 rows |
-| An `or` list of 2,000 `!=` conditions, any two of which let everyone in | about a second, or 20 for 10,000 |
-| Two `or` lists of 1,000 numbers that have few in common | minutes, as nearly every number gets a long warning |
-| `at least 20 of` 40 yes-or-no facts, even with 21 of them ruled out | well under a second |
-| A counted group of 3,000 parts | under a second, or 7 for 10,000 and a minute for 25,000. A clash that needs 1,500 of the 3,000 takes 4 seconds |
-| Two counts over one list of 40 conditions, in any order, whether they clash, rule nobody out or make two tiers | well under a second, even for 200 |
-| Points for 12 courses or 5 banded scores, with each part written once for each point | under a second, or about one if dozens of parts are impossible. For 40 courses with 40 impossible parts, 14 seconds |
-| Two counts over one list of nested or counted groups, if one needs just one part or all of them, such as `at least 2 of` and `at most 0 of` | 10 seconds for 22 parts like `((a or b) and c)`, 14 for 14 parts like `at least 2 of (a, b, c)`, and far too long for 40 |
-| Three or more counts that only clash all together, such as `at least 15 of` 28 facts and `at most 7 of` each half | half a second for 24 facts, 9 seconds for 28, and far too long for 40 |
-| Counts that leave only a total that the points can't make, such as exactly 17 when each fact earns 2 | a few seconds for 16 facts, about a minute for 20, and far too long for 40 |
-| A clash that runs through 80 nested counted groups | under a second, or up to half a minute for 200 |
-| A logic puzzle with over a hundred interlocking groups | minutes, or far longer |
 
 ## What's proved, and what's tested
 
@@ -285,8 +317,8 @@ a warning lists under "No applicant can meet".
 - The number of warnings worded for an award is the number of problems found, of all three kinds.
 - It never exits with 0 after failing to write a warning.
 - Parsing, wording the checklists and working out the warnings all come to an end. That doesn't say
-  how soon, or rule out ending in a crash. The table above has short rules that take minutes, and
-  REVIEWS.md has an enormous one that crashes.
+  how soon, or rule out ending in a crash. [What's still slow](#whats-still-slow) has short rules that
+  take minutes, and an enormous one that crashes.
 
 Only tested:
 
@@ -312,3 +344,18 @@ Only tested:
   time, and a failed check stops the command.
 - That very large files finish (test/large.sh, test/tables.sh and test/counted.sh), and that points and
   pairs of counts take under five seconds (test/totals.sh). The times above were measured by hand.
+
+## Finding your way in the code
+
+Each module in src/ begins by saying what it does. A file goes through them in this order:
+
+1. parser.stet reads it into the types of rules.stet.
+2. checklist.stet moves each `not` inward, boxes.stet joins ranges, and wording.stet words the result.
+3. contradictions.stet finds what nobody can meet, loopholes.stet finds what nobody can fail, and
+   warnings.stet words both. They rely on clashes.stet, which narrows a clash down by asking search.stet
+   whether anyone can meet what's left.
+
+A module's tests are in the .tests file beside it. samples.tests has helpers for a test that writes its own
+rule, and model.tests draws random ones. Tests of the whole command are in src/main.tests and
+src/command/, and the scripts in test/ run the built command. To check everything, run
+`stet prove --thorough`, and then `stet test --thorough --scripts`.
